@@ -1,0 +1,3 @@
+// Separates a signal into oscillations, from fast to slow, by empirical mode decomposition.
+
+pub module
