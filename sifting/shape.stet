@@ -1,0 +1,61 @@
+// Finds where a series turns and where it crosses zero.
+
+// A peak or a trough. A flat one lies at the middle of its run, which may be between two samples.
+pub data Point { at: F64, value: F64 }
+
+pub data Turns { peaks: List<Point>, troughs: List<Point> }
+
+// Returns the peaks and troughs in order. The two ends of a series are neither.
+pub fn find_turns(series: [F64]) -> Turns {
+  var peaks = List<Point>(), troughs = List<Point>()
+  var heading = 0, run_start = 0
+  for i in 1..series.size {
+    step = direction(series[i - 1], series[i])
+    if step == 0 { continue }
+    if step == -heading {
+      turn = Point { at: F64(run_start + i - 1) / 2.0, value: series[i - 1] }
+      if heading > 0 { peaks.push(turn) } else { troughs.push(turn) }
+    }
+
+    heading = step
+    run_start = i
+  }
+
+  Turns { peaks, troughs }
+}
+
+// Counts the times that a series goes from rising to falling, or back. A flat peak counts once, and
+// a pause on a slope doesn't count.
+pub fn count_turning_points(series: [F64]) -> Size {
+  var count = 0, heading = 0
+  for i in 1..series.size {
+    step = direction(series[i - 1], series[i])
+    if step == 0 { continue }
+    if step == -heading { count += 1 }
+    heading = step
+  }
+
+  count
+}
+
+// Counts the times that a series goes from above zero to below it, or back. Touching zero and
+// returning to the same side doesn't count.
+pub fn count_zero_crossings(series: [F64]) -> Size {
+  var count = 0, last_side = 0
+  for value in series {
+    side = direction(0.0, value)
+    if side == 0 { continue }
+    if side == -last_side { count += 1 }
+    last_side = side
+  }
+
+  count
+}
+
+// Says whether the counts of turning points and zero crossings differ by at most one.
+pub fn is_clean(series: [F64]) -> Bool {
+  (count_turning_points(series) - count_zero_crossings(series)).abs() <= 1
+}
+
+// Returns 1 for a rise, -1 for a fall and 0 for neither.
+fn direction(from: F64, to: F64) -> Int { Int(to > from) - Int(to < from) }
