@@ -1,0 +1,41 @@
+// Draws the envelopes through a series' peaks and troughs.
+
+import ./shape { Point, Turns }
+import ./spline
+
+// One peak and one trough can only give two level lines, which say nothing about a series.
+pub const fewest_turning_points = 3
+
+// Returns the average of the upper and lower envelopes at each sample.
+pub fn midline(series: [F64], turns: Turns) -> List<F64> {
+  require series.size >= 1, turns.peaks.size >= 1, turns.troughs.size >= 1
+
+  var middle = List.filled(series.size, 0.0)
+  spline.add_spline(knots(series, turns.peaks, (a, b) => max(a, b)), 0.5, edit middle)
+  spline.add_spline(knots(series, turns.troughs, (a, b) => min(a, b)), 0.5, edit middle)
+  middle
+}
+
+// Returns one envelope's turns, with a knot added at each end of the series. `outer` picks the
+// value that's further out, so that the envelope never leaves an end sample outside.
+fn knots(series: [F64], turns: [Point], outer: fn(F64, F64) -> F64) -> List<Point> {
+  require series.size >= 1, turns.size >= 1
+
+  last = turns.size - 1
+  end = F64(series.size - 1)
+  start_value = outer(series[0], extrapolate(turns[0], turns[min(1, last)], 0.0))
+  end_value = outer(series[series.size - 1], extrapolate(turns[last], turns[max(last - 1, 0)], end))
+
+  var all: List<Point> = [Point { at: 0.0, value: start_value }]
+  all.extend(turns)
+  all.push(Point { at: end, value: end_value })
+  all
+}
+
+// Follows the line through the two turns nearest to an end, so that envelopes keep to a trend. It
+// goes no further than the turns are apart, since two close ones say little about a distant end.
+fn extrapolate(nearest: Point, next: Point, end: F64) -> F64 {
+  distance = (end - nearest.at).abs()
+  reach = distance / max(distance, (next.at - nearest.at).abs())
+  nearest.value + reach * (nearest.value - next.value)
+}
