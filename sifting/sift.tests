@@ -1,0 +1,45 @@
+import ../tests/signals { distance, minus, plus, tone, white_noise }
+
+const usual = Settings { tolerance: 0.02, max_sifts: 1000 }
+
+test "a series with too few turning points is all slow" {
+  expect slow_part([0.0, 3.0, -3.0, 0.0], 0.0, usual) == [0.0, 3.0, -3.0, 0.0]
+  expect slow_part([], 0.0, usual) == []
+}
+
+test "the slower of two tones is left" {
+  slow = tone(1000, 170.0, 2.0)
+  expect distance(slow_part(plus(tone(1000, 20.0), slow), 0.0, usual), slow, margin: 60) < 0.02
+}
+
+test "a faint slow tone is left too" {
+  slow = tone(1000, 170.0, 1e-4)
+  expect distance(slow_part(plus(tone(1000, 20.0), slow), 0.0, usual), slow, margin: 60) < 1e-6
+}
+
+test "one sift leaves the average of the envelopes" {
+  series = white_noise(100, 1)
+  once = slow_part(series, 0.0, Settings { ..usual, max_sifts: 1 })
+  expect once == envelopes.midline(series, shape.find_turns(series))
+}
+
+test "a smaller tolerance separates close tones better" {
+  slow = tone(1200, 60.0)
+  series = plus(tone(1200, 31.0), slow)
+  loose = slow_part(series, 0.0, Settings { ..usual, tolerance: 0.2 })
+  tight = slow_part(series, 0.0, Settings { ..usual, tolerance: 0.002 })
+  expect distance(tight, slow, margin: 300) < distance(loose, slow, margin: 300) / 4.0
+}
+
+test "what's sifted out of noise is clean" {
+  series = white_noise(400, each(0..10))
+  expect not shape.is_clean(series)
+  expect shape.is_clean(minus(series, slow_part(series, 0.0, usual)))
+}
+
+test "the size of a series makes no difference" {
+  series = white_noise(100, 2)
+  exponent = each(-900, 1022)
+  scaled = slow_part(series.map(value => value.ldexp(exponent)), 0.0, usual)
+  expect scaled == slow_part(series, 0.0, usual).map(value => value.ldexp(exponent))
+}

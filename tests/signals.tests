@@ -1,0 +1,28 @@
+// Signals whose parts are known, and ways to compare them, for the other tests.
+
+import math { tau }
+import random
+
+// The period is in samples, and the phase in radians.
+pub fn tone(size: Size, period: F64, amplitude: F64 = 1.0, phase: F64 = 0.0) -> List<F64> {
+  List.filled_by(size, i => amplitude * (tau * F64(i) / period + phase).sin())
+}
+
+pub fn white_noise(size: Size, seed: Int) -> List<F64> {
+  var rng = random.new(seed), noise = List<F64>()
+  for _ in 0..size { noise.push(rng.normal()) }
+  noise
+}
+
+pub fn plus(a: [F64], b: [F64]) -> List<F64> { List.filled_by(a.size, i => a[i] + b[i]) }
+
+pub fn minus(a: [F64], b: [F64]) -> List<F64> { List.filled_by(a.size, i => a[i] - b[i]) }
+
+// Returns the largest difference, leaving out `margin` samples at each end. It's NaN if any is.
+pub fn distance(a: [F64], b: [F64], margin: Size = 0) -> F64 {
+  require a.size == b.size
+
+  var largest = 0.0
+  for i in margin..a.size - margin { largest = max(largest, (a[i] - b[i]).abs()) }
+  largest
+}
