@@ -1,3 +1,48 @@
 // Separates a signal into oscillations, from fast to slow, by empirical mode decomposition.
 
 pub module
+
+import ./sifting/extraction
+import ./sifting/shape
+import ./sifting/sift
+
+pub type Problem = extraction.Problem
+
+// For a number from outside your program, `Positive.of(x)` and `Count.of(n)` return none if it's
+// out of range.
+pub type Positive = F64 where it > 0.0 and it.is_finite()
+pub type Count = Int where it >= 1
+
+pub data Options {
+  // An oscillation is sifted until it's clean, and the average of its envelopes is at most this
+  // fraction of its own size.
+  tolerance: Positive = 0.02,
+  // After this many sifts, an oscillation is taken as it is, clean or not.
+  max_sifts: Count = 1000,
+  // A series that needs more oscillations than this is refused. Each usually halves the turning
+  // points, so a million samples need about 20.
+  give_up_after: Count = 100,
+}
+
+pub data Oscillation {
+  values: List<F64>,
+  // Whether the counts of turning points and zero crossings in `values` differ by at most one.
+  is_clean: Bool,
+}
+
+// The oscillations go from fast to slow. Every list has an item for each sample of the series.
+pub data Decomposition { oscillations: List<Oscillation>, trend: List<F64> }
+
+// Separates evenly spaced samples into oscillations and a trend, which add back to them.
+pub fn decompose(series: [F64], options: Options = Options {}) -> Decomposition fails Problem {
+  settings = sift.Settings { tolerance: options.tolerance, max_sifts: options.max_sifts }
+  parts = extraction.extract(series, options.give_up_after, (remainder, ripple_depth) => {
+    sift.slow_part(remainder, ripple_depth, settings)
+  })
+
+  Decomposition { oscillations: parts.oscillations.map(describe), trend: parts.trend }
+}
+
+fn describe(values: [F64]) -> Oscillation {
+  Oscillation { values, is_clean: shape.is_clean(values) }
+}

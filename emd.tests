@@ -1,0 +1,107 @@
+import ./tests/rules { expect_rules_hold, turning_points }
+import ./tests/signals { distance, plus, tone, white_noise }
+
+// With so few levels, generated series are full of flat runs and zeros.
+type Level = Int where -2 <= it <= 2
+
+fn checked(series: [F64], options: Options = Options {}) -> Decomposition {
+  found = decompose(series, options)
+  expect_rules_hold(series, found)
+  found
+}
+
+test "three tones and a slope come apart, from fast to slow" {
+  tones = [tone(3000, 16.0), tone(3000, 90.0, 2.0), tone(3000, 500.0, 1.5)]
+  slope = List.filled_by(3000, i => F64(i) / 1000.0)
+  found = checked(plus(plus(tones[0], tones[1]), plus(tones[2], slope)))
+  for k, expected in tones {
+    expect found.oscillations[k].is_clean
+    expect distance(found.oscillations[k].values, expected, margin: 600) < 0.05
+  }
+
+  expect distance(found.trend, slope, margin: 600) < 0.1
+}
+
+test "a tone on a level gives one oscillation, and none made of rounding" {
+  level = each(0.0, 0.1, -7.3, 1e6)
+  found = checked(tone(1000, 40.0).map(value => value + level))
+  expect found.oscillations.size == 1
+  expect distance(found.trend, List.filled(1000, level)) < 1e-8
+}
+
+test "a series with too few turning points is all trend" {
+  cases: List<List<F64>> = [[], [4.0], [4.0, 4.0, 4.0], [1e-300, 1e-200, 1.0], tone(50, 50.0)]
+  for series in cases {
+    expect checked(series) == Decomposition { oscillations: [], trend: series }
+  }
+}
+
+test "three turning points are enough" {
+  found = checked([1.0, 3.0, -1.0, 3.0, 1.0])
+  expect found.oscillations.map(oscillation => oscillation.values) == [[0.0, 2.0, -2.0, 2.0, 0.0]]
+  expect found.trend == [1.0, 1.0, 1.0, 1.0, 1.0]
+}
+
+test "noise splits into clean oscillations, each slower than the last" {
+  found = checked(white_noise(1000, each(0..5)))
+  expect 6 <= found.oscillations.size <= 10
+  expect found.oscillations.all(oscillation => oscillation.is_clean)
+  expect found.oscillations.map(oscillation => -turning_points(oscillation.values)).is_sorted()
+}
+
+test "an oscillation that runs out of sifts isn't marked clean" {
+  expect not checked(white_noise(1000, 0), Options { max_sifts: 1 }).oscillations[0].is_clean
+}
+
+test "turning a series over or around does the same to its parts" {
+  series = white_noise(200, each(0..3))
+  found = checked(series)
+  turned = checked(series.reversed().map(value => -value))
+  expect turned.oscillations.size == found.oscillations.size
+  for k, oscillation in turned.oscillations {
+    restored = oscillation.values.reversed().map(value => -value)
+    expect distance(restored, found.oscillations[k].values) < 1e-9
+  }
+}
+
+test "the first sample that isn't finite is named" {
+  bad = each(F64.nan(), F64.infinity(), -F64.infinity())
+  expect decompose([0.0, 1.0, bad, bad]) fails :not_finite(2)
+  expect "{Problem.not_finite(2)}" == "the sample at index 2 isn't a finite number"
+}
+
+test "the largest and smallest floats are decomposed" {
+  size = each(1e308, 1e-308, 5e-324)
+  found = checked([size, -size, size, -size, size, -size])
+  expect found.oscillations.size == 1
+}
+
+test "a result that doesn't fit a float is refused" {
+  top = F64.max_value()
+  expect decompose([-top, top, 0.9 * top, top, 0.9 * top, top, -top]) fails :overflow
+}
+
+test "a series that needs too many oscillations is refused" {
+  series = white_noise(200, 0)
+  needed = checked(series).oscillations.size
+  expect decompose(series, Options { give_up_after: needed }) succeeds
+  expect decompose(series, Options { give_up_after: 2 }) fails :gave_up(2)
+}
+
+test "the rules hold for series with flat runs" (levels: List<Level>) {
+  _ = checked(levels.map(level => F64(level)))
+}
+
+test "the rules hold for any floats" (series: List<F64>) {
+  found = decompose(series) catch problem {
+    if series.find_where(value => not value.is_finite()) is some(index) {
+      expect problem == :not_finite(index)
+    } else {
+      expect problem == :overflow and series.any(value => value.abs() > 1e300)
+    }
+
+    return
+  }
+
+  expect_rules_hold(series, found)
+}

@@ -1,0 +1,53 @@
+// Takes oscillations off a series one after another, until only the trend is left.
+
+import ./envelopes
+import ./ripples
+import ./shape
+
+pub data Parts { oscillations: List<List<F64>>, trend: List<F64> }
+
+// Why a series couldn't be decomposed.
+pub type Problem =
+  | not_finite(Int)  // The sample at this index is a NaN or an infinity.
+  | overflow         // A result would be too large for an F64.
+  | gave_up(Int)     // The remainder still had envelopes after this many oscillations.
+
+pub Problem is Shown {
+  fn text(self) -> Text {
+    match self {
+      :not_finite(index) => "the sample at index {index} isn't a finite number"
+      :overflow => "a result is too large for a 64-bit float"
+      :gave_up(count) => "the trend wasn't reached within {count} oscillations (see give_up_after)"
+    }
+  }
+}
+
+// `slow_part` is given the remainder and the depth of a rounding ripple, and proposes the next
+// remainder. Whatever it proposes, the oscillation is the difference, so the parts add back.
+pub fn extract(series: [F64], give_up_after: Int, slow_part: fn([F64], F64) -> List<F64>) -> Parts
+    fails Problem {
+  if series.find_where(value => not value.is_finite()) is some(index) { fail :not_finite(index) }
+
+  ripple_depth = ripples.rounding_depth(series)
+  var oscillations = List<List<F64>>(), remainder = copy series
+  ripples.flatten(edit remainder, ripple_depth)
+  while shape.count_turning_points(remainder) >= envelopes.fewest_turning_points {
+    // Nothing makes sifting converge. A remainder can even gain turning points, as after spikes.
+    if oscillations.size >= give_up_after { fail :gave_up(oscillations.size) }
+
+    var slow = slow_part(remainder, ripple_depth)
+    ripples.flatten(edit slow, ripple_depth)
+    var fast = List.filled_by(series.size, i => remainder[i] - slow[i])
+    ripples.flatten(edit fast, ripple_depth)
+    check_finite(slow)
+    check_finite(fast)
+    oscillations.push(fast)
+    remainder = slow
+  }
+
+  Parts { oscillations, trend: remainder }
+}
+
+pub fn check_finite(values: [F64]) fails Problem {
+  if values.any(value => not value.is_finite()) { fail :overflow }
+}

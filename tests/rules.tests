@@ -1,0 +1,35 @@
+// The rules of SPEC.md, written plainly and without any of the package's own helpers.
+
+import emd { Decomposition }
+import math
+
+fn sign_changes(numbers: [F64]) -> Int {
+  var signs = numbers.filter(number => number != 0.0).map(number => number > 0.0)
+  signs.dedup()
+  max(signs.size - 1, 0)
+}
+
+pub fn turning_points(series: [F64]) -> Int {
+  sign_changes(List.filled_by(max(series.size - 1, 0), i => series[i + 1] - series[i]))
+}
+
+pub fn expect_rules_hold(series: [F64], found: Decomposition) {
+  expect found.trend.size == series.size
+  expect found.trend.all(value => value.is_finite())
+  expect turning_points(found.trend) < 3
+  if turning_points(series) < 3 { expect found.oscillations.is_empty() }
+
+  for oscillation in found.oscillations {
+    values = oscillation.values
+    expect values.size == series.size
+    expect values.all(value => value.is_finite())
+    expect oscillation.is_clean == ((turning_points(values) - sign_changes(values)).abs() <= 1)
+  }
+
+  largest = series.map(value => value.abs()).max() else return
+  allowed = 5e-15 * F64(found.oscillations.size + 1) * largest
+  for i, value in series {
+    terms = found.oscillations.map(oscillation => oscillation.values[i]) + [found.trend[i], -value]
+    expect math.exact_sum(terms).abs() <= allowed
+  }
+}
