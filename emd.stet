@@ -14,8 +14,8 @@ pub type Positive = F64 where it > 0.0 and it.is_finite()
 pub type Count = Int where it >= 1
 
 pub data Options {
-  // An oscillation is sifted until it's clean, and the average of its envelopes is at most this
-  // fraction of its own size.
+  // An oscillation is sifted until the average of its envelopes is at most this fraction of its
+  // own size, and after that only in the places that keep it from being clean.
   tolerance: Positive = 0.02,
   // After this many sifts, an oscillation is taken as it is, clean or not.
   max_sifts: Count = 1000,

@@ -2,6 +2,7 @@
 
 import math
 import ./envelopes
+import ./riding_waves
 import ./ripples
 import ./shape
 
@@ -20,7 +21,7 @@ pub fn slow_part(series: [F64], ripple_depth: F64, settings: Settings) -> List<F
 // The slow part is kept as a sum of splines, and not found by subtracting the oscillation at the
 // end, so that it doesn't pick up the oscillation's rounding errors.
 fn sum_of_midlines(series: [F64], ripple_depth: F64, settings: Settings) -> List<F64> {
-  var slow = List.filled(series.size, 0.0), fast = copy series
+  var slow = List.filled(series.size, 0.0), fast = copy series, is_centered = false
   for sifts_done in 0..settings.max_sifts {
     turns = shape.find_turns(fast)
     if turns.peaks.size + turns.troughs.size < envelopes.fewest_turning_points {
@@ -28,9 +29,18 @@ fn sum_of_midlines(series: [F64], ripple_depth: F64, settings: Settings) -> List
     }
 
     // There's always one sift, or a faint slow rhythm would stay inside a strong fast one.
-    midline = envelopes.midline(fast, turns)
-    is_centered = sifts_done > 0 and total_size(midline) <= settings.tolerance * total_size(fast)
-    if is_centered and shape.is_clean(fast) { break }
+    var midline = envelopes.midline(fast, turns)
+    if sifts_done > 0 and not is_centered {
+      is_centered = total_size(midline) <= settings.tolerance * total_size(fast)
+    }
+
+    if is_centered {
+      if shape.is_clean(fast) { break }
+
+      // A long series nearly always has a riding wave somewhere, and each sift of all of it makes a
+      // few more. Sifting just around them ends sooner, and spares the amplitude elsewhere.
+      for i, weight in riding_waves.weights(series.size, turns) { midline[i] *= weight }
+    }
 
     for i in 0..series.size {
       slow[i] += midline[i]

@@ -43,3 +43,8 @@ test "the size of a series makes no difference" {
   scaled = slow_part(series.map(value => value.ldexp(exponent)), 0.0, usual)
   expect scaled == slow_part(series, 0.0, usual).map(value => value.ldexp(exponent))
 }
+
+test "long noise comes clean in a few sifts" {
+  series = white_noise(30_000, 0)
+  expect shape.is_clean(minus(series, slow_part(series, 0.0, Settings { ..usual, max_sifts: 25 })))
+}
