@@ -71,9 +71,16 @@ test "the first sample that isn't finite is named" {
 }
 
 test "the largest and smallest floats are decomposed" {
-  size = each(1e308, 1e-308, 5e-324)
+  size = each(1e308, 1e-308, 1e-321)
   found = checked([size, -size, size, -size, size, -size])
   expect found.oscillations.size == 1
+}
+
+test "wiggles the size of rounding end in the trend, even among the smallest floats" {
+  (level, spacing) = each((1.0, F64.epsilon()), (0.0, 5e-324))
+  wiggles = white_noise(100, 0).map(value => (value.abs() * 50.0).round())
+  expect checked(wiggles.map(value => level + value * spacing)).oscillations.size <= 5
+  expect checked([0.0, 1.0, 0.0, 1.0, 0.0].map(value => level + value * spacing)).oscillations == []
 }
 
 test "a result that doesn't fit a float is refused" {

@@ -10,7 +10,10 @@ pub fn magnitude(series: [F64]) -> F64 {
 
 // Returns the depth of ripple that rounding can cause in work on this series. It's 16 to 32 times
 // the spacing of floats at the largest sample.
-pub fn rounding_depth(series: [F64]) -> F64 { 16.0 * F64.epsilon() * magnitude(series) }
+pub fn rounding_depth(series: [F64]) -> F64 {
+  // Below the smallest normal float, the spacing stops shrinking.
+  16.0 * F64.epsilon() * max(magnitude(series), F64.smallest_normal())
+}
 
 // Holds the series level wherever it turns back by no more than `depth`.
 pub fn flatten(edit series: [F64], depth: F64) {

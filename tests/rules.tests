@@ -27,7 +27,7 @@ pub fn expect_rules_hold(series: [F64], found: Decomposition) {
   }
 
   largest = series.map(value => value.abs()).max() else return
-  allowed = 5e-15 * F64(found.oscillations.size + 1) * largest
+  allowed = 5e-15 * F64(found.oscillations.size + 1) * max(largest, F64.smallest_normal())
   for i, value in series {
     terms = found.oscillations.map(oscillation => oscillation.values[i]) + [found.trend[i], -value]
     expect math.exact_sum(terms).abs() <= allowed
