@@ -1,3 +1,4 @@
+import random
 import ./tests/rules { expect_rules_hold, turning_points }
 import ./tests/signals { distance, plus, tone, white_noise }
 
@@ -47,6 +48,16 @@ test "noise splits into clean oscillations, each slower than the last" {
   expect 6 <= found.oscillations.size <= 10
   expect found.oscillations.all(oscillation => oscillation.is_clean)
   expect found.oscillations.map(oscillation => -turning_points(oscillation.values)).is_sorted()
+}
+
+// With smooth envelopes alone, each of these keeps a riding wave however long it's sifted.
+test "scattered spikes split into clean oscillations" {
+  var rng = random.new(each(188, 423, 1190)), spikes = List<F64>()
+  for _ in 0..1000 {
+    spikes.push(if rng.chance(0.02) { rng.normal() } else { 0.0 })
+  }
+
+  expect checked(spikes).oscillations.all(oscillation => oscillation.is_clean)
 }
 
 test "an oscillation that runs out of sifts isn't marked clean" {
@@ -101,10 +112,10 @@ test "the rules hold for series with flat runs" (levels: List<Level>) {
 
 test "the rules hold for any floats" (series: List<F64>) {
   found = decompose(series) catch problem {
-    if series.find_where(value => not value.is_finite()) is some(index) {
-      expect problem == :not_finite(index)
-    } else {
-      expect problem == :overflow and series.any(value => value.abs() > 1e300)
+    expect match problem {
+      :not_finite(index) => series.find_where(value => not value.is_finite()) == index
+      :overflow => series.any(value => value.abs() > 1e300)
+      :gave_up(_) => false
     }
 
     return

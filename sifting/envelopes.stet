@@ -7,12 +7,12 @@ import ./spline
 pub const fewest_turning_points = 3
 
 // Returns the average of the upper and lower envelopes at each sample.
-pub fn midline(series: [F64], turns: Turns) -> List<F64> {
+pub fn midline(series: [F64], turns: Turns, style: spline.Style) -> List<F64> {
   require series.size >= 1, turns.peaks.size >= 1, turns.troughs.size >= 1
 
   var middle = List.filled(series.size, 0.0)
-  spline.add_spline(knots(series, turns.peaks, (a, b) => max(a, b)), 0.5, edit middle)
-  spline.add_spline(knots(series, turns.troughs, (a, b) => min(a, b)), 0.5, edit middle)
+  spline.add_spline(knots(series, turns.peaks, (a, b) => max(a, b)), style, 0.5, edit middle)
+  spline.add_spline(knots(series, turns.troughs, (a, b) => min(a, b)), style, 0.5, edit middle)
   middle
 }
 

@@ -1,6 +1,6 @@
 import ./shape { find_turns }
 
-fn midline_of(series: [F64]) -> List<F64> { midline(series, find_turns(series)) }
+fn midline_of(series: [F64]) -> List<F64> { midline(series, find_turns(series), :smooth) }
 
 fn upper_knots(series: [F64]) -> List<F64> {
   knots(series, find_turns(series).peaks, (a, b) => max(a, b)).map(knot => knot.value)

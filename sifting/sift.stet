@@ -28,22 +28,20 @@ fn sum_of_midlines(series: [F64], ripple_depth: F64, settings: Settings) -> List
       return if sifts_done == 0 { fast } else { slow }
     }
 
-    // There's always one sift, or a faint slow rhythm would stay inside a strong fast one.
-    var midline = envelopes.midline(fast, turns)
-    if sifts_done > 0 and not is_centered {
-      is_centered = total_size(midline) <= settings.tolerance * total_size(fast)
+    // There's always one full sift, or a faint slow rhythm would stay inside a strong fast one.
+    var drift = List<F64>()
+    if not is_centered {
+      drift = envelopes.midline(fast, turns, :smooth)
+      is_centered = sifts_done > 0 and total_size(drift) <= settings.tolerance * total_size(fast)
     }
 
     if is_centered {
       if shape.is_clean(fast) { break }
-
-      // A long series nearly always has a riding wave somewhere, and each sift of all of it makes a
-      // few more. Sifting just around them ends sooner, and spares the amplitude elsewhere.
-      for i, weight in riding_waves.weights(series.size, turns) { midline[i] *= weight }
+      drift = midline_near_riding_waves(fast, turns)
     }
 
     for i in 0..series.size {
-      slow[i] += midline[i]
+      slow[i] += drift[i]
       fast[i] = series[i] - slow[i]
     }
 
@@ -51,6 +49,15 @@ fn sum_of_midlines(series: [F64], ripple_depth: F64, settings: Settings) -> List
   }
 
   slow
+}
+
+// A long series nearly always has a riding wave somewhere, and each sift of all of it makes a few
+// more. Sifting just around them ends sooner, and spares the amplitude elsewhere. The envelopes are
+// tight, since ones that cross each other can average to zero there, and leave the wave for good.
+fn midline_near_riding_waves(series: [F64], turns: shape.Turns) -> List<F64> {
+  var midline = envelopes.midline(series, turns, :tight)
+  for i, weight in riding_waves.weights(series.size, turns) { midline[i] *= weight }
+  midline
 }
 
 fn total_size(series: [F64]) -> F64 { math.sum_of(series, value => value.abs()) }

@@ -20,7 +20,7 @@ test "a faint slow tone is left too" {
 test "one sift leaves the average of the envelopes" {
   series = white_noise(100, 1)
   once = slow_part(series, 0.0, Settings { ..usual, max_sifts: 1 })
-  expect once == envelopes.midline(series, shape.find_turns(series))
+  expect once == envelopes.midline(series, shape.find_turns(series), :smooth)
 }
 
 test "a smaller tolerance separates close tones better" {

@@ -2,13 +2,19 @@
 
 import ./shape { Point }
 
+// A smooth spline may swing a little past its knots. A tight one stays between each pair of them.
+pub type Style = smooth | tight
+
 // Adds `weight` times a cubic spline through the knots to each sample of `curve`. The knots have to
 // be in order, with the first at sample 0 and the last at the final sample.
-pub fn add_spline(knots: [Point], weight: F64, edit curve: [F64]) {
+pub fn add_spline(knots: [Point], style: Style, weight: F64, edit curve: [F64]) {
   require knots.size >= 2, curve.size >= 1
 
   var slopes = natural_slopes(knots)
-  limit_overshoot(knots, edit slopes)
+  match style {
+    :smooth => limit_overshoot(knots, edit slopes)
+    :tight => prevent_overshoot(knots, edit slopes)
+  }
 
   var sample = 0
   for k in 0..knots.size - 1 {
@@ -68,6 +74,18 @@ fn limit_overshoot(knots: [Point], edit slopes: [F64]) {
     rise = max((knot.value - before.value).abs(), (after.value - knot.value).abs())
     steepest = 3.0 * rise / max(knot.at - before.at, after.at - knot.at)
     slopes[k] = slopes[k].clamp(-steepest, steepest)
+  }
+}
+
+// A piece stays between its knots if both its slopes are from 0 to 3 times its chord's.
+fn prevent_overshoot(knots: [Point], edit slopes: [F64]) {
+  require slopes.size == knots.size
+
+  for k in 0..knots.size - 1 {
+    steepest = 3.0 * chord(knots[k], knots[k + 1])
+    for edit slope in slopes[k..k + 2] {
+      slope = slope.clamp(min(steepest, 0.0), max(steepest, 0.0))
+    }
   }
 }
 

@@ -1,9 +1,9 @@
 type Gap = Int where 1 <= it <= 200
 
-fn spline(knots: [Point]) -> List<F64> {
+fn spline(knots: [Point], style: Style = :smooth) -> List<F64> {
   size = knots[knots.size - 1].at.to_int() else panic("the last knot is at a sample")
   var curve = List.filled(size + 1, 0.0)
-  add_spline(knots, 1.0, edit curve)
+  add_spline(knots, style, 1.0, edit curve)
   curve
 }
 
@@ -71,4 +71,19 @@ test "a spline meets every knot, and never swings far past them" (
 test "a steep step doesn't throw the spline across a long gap" {
   curve = spline(knots_of(0, [(1, 1), (200, 1), (1, 0)]))
   expect curve.all(value => 0.0 <= value <= 1.75 + 1e-12)
+}
+
+test "a tight spline stays between each pair of knots" (
+  first: i8,
+  second: (Gap, i8),
+  others: List<(Gap, i8)>,
+) {
+  pieces = [second] + others
+  curve = spline(knots_of(first, pieces), :tight)
+  var at = 0
+  for (gap, _) in pieces {
+    (low, high) = (min(curve[at], curve[at + gap]), max(curve[at], curve[at + gap]))
+    expect curve[at..at + gap].all(value => low - 1e-9 <= value <= high + 1e-9)
+    at += gap
+  }
 }
