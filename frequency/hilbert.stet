@@ -1,0 +1,93 @@
+// The Hilbert transform, which delays every frequency in a series by a quarter of its cycle.
+
+import math { tau }
+
+data Complex { re: F64, im: F64 }
+
+// Returns the transform of a series that's followed by zeros up to a power of two, and then
+// repeats.
+pub fn transform(series: [F64]) -> List<F64> {
+  var size = 2
+  while size < series.size { size *= 2 }
+
+  var points = series.map(value => Complex { re: value, im: 0.0 })
+  points.grow_to(size, Complex { re: 0.0, im: 0.0 })
+  roots = roots_of_unity(size)
+  to_spectrum(edit points, roots)
+
+  // In bit-reversed order, the mean and the highest frequency come first, and neither has a phase
+  // to delay. After them, positive frequencies are at even indexes, and negative ones at odd.
+  points[..2].fill(Complex { re: 0.0, im: 0.0 })
+  for i in 2..size {
+    sign = if i % 2 == 0 { 1.0 } else { -1.0 }
+    points[i] = Complex { re: sign * points[i].im, im: -sign * points[i].re }
+  }
+
+  from_spectrum(edit points, roots)
+  points[..series.size].map(point => point.re / F64(size))
+}
+
+// For each power of two `half` that's below `size`, item `half + k` is the root of unity that's
+// k / (2 * half) of a turn clockwise. So each stage of a transform reads its roots in order.
+fn roots_of_unity(size: Size) -> List<Complex> {
+  var roots = List.filled(size, Complex { re: 1.0, im: 0.0 })
+  for k in 0..size / 2 {
+    angle = tau * F64(k) / F64(size)
+    roots[size / 2 + k] = Complex { re: angle.cos(), im: -angle.sin() }
+  }
+
+  for i in reverse 1..size / 2 { roots[i] = roots[2 * i] }
+  roots
+}
+
+// A fast Fourier transform, which leaves the spectrum in bit-reversed order. That's the order that
+// `from_spectrum` takes, so nothing has to be shuffled.
+fn to_spectrum(edit points: [Complex], roots: [Complex]) {
+  var half = points.size / 2
+  while half > 0 {
+    each_pair(edit points, half, roots, (a, b, root) => (a.plus(b), a.minus(b).times(root)))
+    half /= 2
+  }
+}
+
+// Undoes `to_spectrum`, except that it leaves each point multiplied by the number of points.
+fn from_spectrum(edit points: [Complex], roots: [Complex]) {
+  var half = 1
+  while half < points.size {
+    each_pair(edit points, half, roots, (a, b, root) => {
+      turned = b.times(Complex { re: root.re, im: -root.im })
+      (a.plus(turned), a.minus(turned))
+    })
+
+    half *= 2
+  }
+}
+
+// One stage of a transform, which combines each point with the one that's `half` places on.
+inline fn each_pair(
+  edit points: [Complex],
+  half: Size,
+  roots: [Complex],
+  combine: fn(Complex, Complex, Complex) -> (Complex, Complex),
+) {
+  require half > 0
+
+  for block in 0..points.size / (2 * half) {
+    for k in 0..half {
+      at = 2 * half * block + k
+      (points[at], points[at + half]) = combine(points[at], points[at + half], roots[half + k])
+    }
+  }
+}
+
+fn Complex.plus(self, other: Complex) -> Complex {
+  Complex { re: @re + other.re, im: @im + other.im }
+}
+
+fn Complex.minus(self, other: Complex) -> Complex {
+  Complex { re: @re - other.re, im: @im - other.im }
+}
+
+fn Complex.times(self, other: Complex) -> Complex {
+  Complex { re: @re * other.re - @im * other.im, im: @re * other.im + @im * other.re }
+}
