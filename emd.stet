@@ -2,6 +2,7 @@
 
 pub module
 
+import ./frequency/instantaneous
 import ./sifting/extraction
 import ./sifting/shape
 import ./sifting/sift
@@ -14,6 +15,8 @@ pub type Positive = F64 where it > 0.0 and it.is_finite()
 pub type Count = Int where it >= 1
 
 pub data Options {
+  // Samples per unit of time. Frequencies are in cycles per that unit.
+  sample_rate: Positive = 1.0,
   // An oscillation is sifted until the average of its envelopes is at most this fraction of its
   // own size, and after that only in the places that keep it from being clean.
   tolerance: Positive = 0.02,
@@ -26,6 +29,9 @@ pub data Options {
 
 pub data Oscillation {
   values: List<F64>,
+  // From 0 to half the sample rate. It means little where the amplitude is near 0.
+  frequency: List<F64>,
+  amplitude: List<F64>,
   // Whether the counts of turning points and zero crossings in `values` differ by at most one.
   is_clean: Bool,
 }
@@ -40,9 +46,21 @@ pub fn decompose(series: [F64], options: Options = Options {}) -> Decomposition 
     sift.slow_part(remainder, ripple_depth, settings)
   })
 
-  Decomposition { oscillations: parts.oscillations.map(describe), trend: parts.trend }
+  describe(parts, options.sample_rate)
 }
 
-fn describe(values: [F64]) -> Oscillation {
-  Oscillation { values, is_clean: shape.is_clean(values) }
+fn describe(take parts: extraction.Parts, sample_rate: F64) -> Decomposition fails Problem {
+  var oscillations = List<Oscillation>()
+  for values in take parts.oscillations {
+    instantaneous.Measures { frequency, amplitude } = instantaneous.measure(values)
+    extraction.check_finite(amplitude)
+    oscillations.push(Oscillation {
+      is_clean: shape.is_clean(values),
+      values,
+      frequency: frequency.map(cycles => cycles * sample_rate),
+      amplitude,
+    })
+  }
+
+  Decomposition { oscillations, trend: parts.trend }
 }

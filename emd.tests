@@ -1,3 +1,4 @@
+import math { tau }
 import random
 import ./tests/rules { expect_rules_hold, turning_points }
 import ./tests/signals { distance, plus, tone, white_noise }
@@ -7,7 +8,7 @@ type Level = Int where -2 <= it <= 2
 
 fn checked(series: [F64], options: Options = Options {}) -> Decomposition {
   found = decompose(series, options)
-  expect_rules_hold(series, found)
+  expect_rules_hold(series, found, options.sample_rate)
   found
 }
 
@@ -21,6 +22,21 @@ test "three tones and a slope come apart, from fast to slow" {
   }
 
   expect distance(found.trend, slope, margin: 600) < 0.1
+}
+
+test "two changing rhythms each get their own frequency and amplitude" {
+  times = List.filled_by(4000, i => F64(i) / 1000.0)
+  speeding = times.map(t => (tau * (20.0 * t + 5.0 * t * t)).sin())
+  swelling = times.map(t => (1.0 + t / 4.0) * (tau * 4.0 * t).sin())
+  found = checked(plus(speeding, swelling), Options { sample_rate: 1000.0 })
+
+  (fast, slow) = (found.oscillations[0], found.oscillations[1])
+  expect distance(fast.frequency, times.map(t => 20.0 + 10.0 * t), margin: 500) < 1.0
+
+  // At 55 Hz a sample can miss its peak by 1.5%, and the envelopes go through the samples.
+  expect distance(fast.amplitude, times.map(_ => 1.0), margin: 500) < 0.025
+  expect distance(slow.frequency, times.map(_ => 4.0), margin: 500) < 0.2
+  expect distance(slow.amplitude, times.map(t => 1.0 + t / 4.0), margin: 500) < 0.05
 }
 
 test "a tone on a level gives one oscillation, and none made of rounding" {
@@ -97,6 +113,11 @@ test "wiggles the size of rounding end in the trend, even among the smallest flo
 test "a result that doesn't fit a float is refused" {
   top = F64.max_value()
   expect decompose([-top, top, 0.9 * top, top, 0.9 * top, top, -top]) fails :overflow
+}
+
+test "an amplitude that doesn't fit a float is refused" {
+  top = 0.9 * F64.max_value()
+  expect decompose([top, top, -top, -top, top, top, -top, -top, top, top]) fails :overflow
 }
 
 test "a series that needs too many oscillations is refused" {

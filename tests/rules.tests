@@ -13,7 +13,7 @@ pub fn turning_points(series: [F64]) -> Int {
   sign_changes(List.filled_by(max(series.size - 1, 0), i => series[i + 1] - series[i]))
 }
 
-pub fn expect_rules_hold(series: [F64], found: Decomposition) {
+pub fn expect_rules_hold(series: [F64], found: Decomposition, sample_rate: F64 = 1.0) {
   expect found.trend.size == series.size
   expect found.trend.all(value => value.is_finite())
   expect turning_points(found.trend) < 3
@@ -24,6 +24,12 @@ pub fn expect_rules_hold(series: [F64], found: Decomposition) {
     expect values.size == series.size
     expect values.all(value => value.is_finite())
     expect oscillation.is_clean == ((turning_points(values) - sign_changes(values)).abs() <= 1)
+
+    expect oscillation.frequency.size == series.size and oscillation.amplitude.size == series.size
+    expect oscillation.frequency.all(frequency => 0.0 <= frequency <= sample_rate / 2.0)
+    for i, amplitude in oscillation.amplitude {
+      expect amplitude.is_finite() and amplitude >= values[i].abs()
+    }
   }
 
   largest = series.map(value => value.abs()).max() else return
