@@ -3,6 +3,7 @@
 pub module
 
 import ./frequency/instantaneous
+import ./sifting/ensemble { Ensemble }
 import ./sifting/extraction
 import ./sifting/shape
 import ./sifting/sift
@@ -27,6 +28,14 @@ pub data Options {
   give_up_after: Count = 100,
 }
 
+pub data Noise {
+  // Each pair is one copy of the series with some noise added, and one with it subtracted.
+  pairs: Count = 50,
+  // The white noise's standard deviation, as a fraction of that of the remainder being sifted.
+  strength: Positive = 0.2,
+  seed: Int = 0,
+}
+
 pub data Oscillation {
   values: List<F64>,
   // From 0 to half the sample rate. It means little where the amplitude is near 0.
@@ -41,12 +50,31 @@ pub data Decomposition { oscillations: List<Oscillation>, trend: List<F64> }
 
 // Separates evenly spaced samples into oscillations and a trend, which add back to them.
 pub fn decompose(series: [F64], options: Options = Options {}) -> Decomposition fails Problem {
-  settings = sift.Settings { tolerance: options.tolerance, max_sifts: options.max_sifts }
   parts = extraction.extract(series, options.give_up_after, (remainder, ripple_depth) => {
-    sift.slow_part(remainder, ripple_depth, settings)
+    sift.slow_part(remainder, ripple_depth, options.settings())
   })
 
   describe(parts, options.sample_rate)
+}
+
+// Like `decompose`, but averages each oscillation over many noisy copies of the series. That keeps
+// a rhythm that comes and goes apart from slower ones. The parts still add back to the series, but
+// an average is less often clean, and some oscillations hold little but leftover noise.
+pub fn decompose_with_noise(
+  series: [F64],
+  noise: Noise = Noise {},
+  options: Options = Options {},
+) -> Decomposition fails Problem {
+  var ensemble = Ensemble(series.size, noise.pairs, noise.strength, noise.seed, options.settings())
+  parts = extraction.extract(series, options.give_up_after, (remainder, ripple_depth) => {
+    ensemble.slow_part(remainder, ripple_depth)
+  })
+
+  describe(parts, options.sample_rate)
+}
+
+fn Options.settings(self) -> sift.Settings {
+  sift.Settings { tolerance: @tolerance, max_sifts: @max_sifts }
 }
 
 fn describe(take parts: extraction.Parts, sample_rate: F64) -> Decomposition fails Problem {

@@ -2,7 +2,6 @@
 
 import ./envelopes
 import ./ripples
-import ./shape
 
 pub data Parts { oscillations: List<List<F64>>, trend: List<F64> }
 
@@ -31,7 +30,7 @@ pub fn extract(series: [F64], give_up_after: Int, slow_part: fn([F64], F64) -> L
   ripple_depth = ripples.rounding_depth(series)
   var oscillations = List<List<F64>>(), remainder = copy series
   ripples.flatten(edit remainder, ripple_depth)
-  while shape.count_turning_points(remainder) >= envelopes.fewest_turning_points {
+  while envelopes.can_be_drawn(remainder) {
     // Nothing makes sifting converge. A remainder can even gain turning points, as after spikes.
     if oscillations.size >= give_up_after { fail :gave_up(oscillations.size) }
 

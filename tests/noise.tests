@@ -1,0 +1,71 @@
+import emd { Decomposition, Noise, Options }
+import ./rules { expect_rules_hold }
+import ./signals { distance, plus, tone, white_noise }
+
+type Level = Int where -2 <= it <= 2
+
+const few = Noise { pairs: 2 }
+
+fn checked(series: [F64], noise: Noise, options: Options = Options {}) -> Decomposition {
+  found = emd.decompose_with_noise(series, noise, options)
+  expect_rules_hold(series, found, options.sample_rate)
+  found
+}
+
+// Returns how close the best of the oscillations comes to a known part of the signal.
+fn best_match(found: Decomposition, part: [F64]) -> F64 {
+  distances = found.oscillations.map(oscillation => distance(oscillation.values, part, margin: 100))
+  distances.min() else F64.infinity()
+}
+
+test "noise keeps a burst apart from the slow tone that it rides on" {
+  slow = tone(1000, 100.0)
+  burst = List.filled(400, 0.0) + tone(200, 8.0, 0.3) + List.filled(400, 0.0)
+  series = plus(slow, burst)
+
+  // Without noise, no oscillation is much closer to either part than silence is.
+  plain = emd.decompose(series)
+  expect best_match(plain, slow) > 0.9 and best_match(plain, burst) > 0.29
+
+  assisted = checked(series, Noise { pairs: 20 })
+  expect best_match(assisted, slow) < 0.2 and best_match(assisted, burst) < 0.2
+}
+
+test "a seed repeats its answer, and another gives a different one" {
+  series = white_noise(100, 0)
+  expect checked(series, few) == checked(series, few)
+  expect checked(series, few) != checked(series, Noise { ..few, seed: 1 })
+}
+
+test "faint noise changes little" {
+  series = white_noise(100, 0)
+  faint = checked(series, Noise { ..few, strength: 1e-9 })
+  expect distance(faint.oscillations[0].values, emd.decompose(series).oscillations[0].values) < 1e-8
+}
+
+test "noise makes no oscillations out of a series that has none" {
+  cases: List<List<F64>> = [[], [4.0], List.filled(50, 4.0), tone(50, 50.0)]
+  for series in cases { expect checked(series, few).trend == series }
+}
+
+test "the options apply with noise too" {
+  series = white_noise(100, 0)
+  per_sample = checked(series, few).oscillations[0].frequency
+  per_second = checked(series, few, Options { sample_rate: 8.0 }).oscillations[0].frequency
+  expect per_second == per_sample.map(frequency => 8.0 * frequency)
+  expect checked(series, few, Options { max_sifts: 1 }) != checked(series, few)
+  expect emd.decompose_with_noise(series, few, Options { give_up_after: 1 }) fails :gave_up(1)
+}
+
+test "a bad sample, or noise that overflows, is refused" {
+  expect emd.decompose_with_noise([0.0, F64.nan()], few) fails :not_finite(1)
+  expect emd.decompose_with_noise(tone(50, 8.0, 1e300), Noise {
+    ..few,
+    strength: 1e300,
+  }) fails :overflow
+}
+
+test "the rules hold with noise" (levels: List<Level>, seed: Int, percent: u8) {
+  noise = Noise { pairs: 2, strength: (F64(percent) + 1.0) / 100.0, seed }
+  _ = checked(levels.map(level => F64(level)), noise)
+}
