@@ -3,6 +3,7 @@
 pub module
 
 import ./frequency/instantaneous
+import ./sifting/definitions { turning_points, zero_crossings }
 import ./sifting/ensemble { Ensemble }
 import ./sifting/extraction
 import ./sifting/shape
@@ -50,6 +51,10 @@ pub data Decomposition { oscillations: List<Oscillation>, trend: List<F64> }
 
 // Separates evenly spaced samples into oscillations and a trend, which add back to them.
 pub fn decompose(series: [F64], options: Options = Options {}) -> Decomposition fails Problem {
+  claim if succeeds {
+    is_marked_rightly(result) and turning_points(result.trend) < 3
+  }
+
   parts = extraction.extract(series, options.give_up_after, (remainder, ripple_depth) => {
     sift.slow_part(remainder, ripple_depth, options.settings())
   })
@@ -65,12 +70,22 @@ pub fn decompose_with_noise(
   noise: Noise = Noise {},
   options: Options = Options {},
 ) -> Decomposition fails Problem {
+  claim if succeeds {
+    is_marked_rightly(result) and turning_points(result.trend) < 3
+  }
+
   var ensemble = Ensemble(series.size, noise.pairs, noise.strength, noise.seed, options.settings())
   parts = extraction.extract(series, options.give_up_after, (remainder, ripple_depth) => {
     ensemble.slow_part(remainder, ripple_depth)
   })
 
   describe(parts, options.sample_rate)
+}
+
+spec fn is_marked_rightly(found: Decomposition) -> Bool {
+  every each in found.oscillations {
+    each.is_clean == (-1 <= turning_points(each.values) - zero_crossings(each.values) <= 1)
+  }
 }
 
 fn Options.settings(self) -> sift.Settings {

@@ -1,6 +1,6 @@
 import math { tau }
 import random
-import ./tests/rules { expect_rules_hold, turning_points }
+import ./tests/rules { expect_rules_hold, count_turns }
 import ./tests/signals { distance, plus, tone, white_noise }
 
 // With so few levels, generated series are full of flat runs and zeros.
@@ -63,7 +63,7 @@ test "noise splits into clean oscillations, each slower than the last" {
   found = checked(white_noise(1000, each(0..5)))
   expect 6 <= found.oscillations.size <= 10
   expect found.oscillations.all(oscillation => oscillation.is_clean)
-  expect found.oscillations.map(oscillation => -turning_points(oscillation.values)).is_sorted()
+  expect found.oscillations.map(oscillation => -count_turns(oscillation.values)).is_sorted()
 }
 
 // With smooth envelopes alone, each of these keeps a riding wave however long it's sifted.

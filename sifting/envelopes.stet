@@ -1,12 +1,17 @@
 // Draws the envelopes through a series' peaks and troughs.
 
+import ./definitions { turning_points }
 import ./shape { Point, Turns, count_turning_points }
 import ./spline
 
 // One peak and one trough can only give two level lines, which say nothing about a series.
 pub const fewest_turning_points = 3
 
-pub fn can_be_drawn(series: [F64]) -> Bool { count_turning_points(series) >= fewest_turning_points }
+pub fn can_be_drawn(series: [F64]) -> Bool {
+  claim result == (turning_points(series) >= 3)
+
+  count_turning_points(series) >= fewest_turning_points
+}
 
 // Returns the average of the upper and lower envelopes at each sample.
 pub fn midline(series: [F64], turns: Turns, style: spline.Style) -> List<F64> {

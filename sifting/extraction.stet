@@ -1,5 +1,6 @@
 // Takes oscillations off a series one after another, until only the trend is left.
 
+import ./definitions { turning_points }
 import ./envelopes
 import ./ripples
 
@@ -25,6 +26,8 @@ pub Problem is Shown {
 // remainder. Whatever it proposes, the oscillation is the difference, so the parts add back.
 pub fn extract(series: [F64], give_up_after: Int, slow_part: fn([F64], F64) -> List<F64>) -> Parts
     fails Problem {
+  claim if succeeds { turning_points(result.trend) < 3 }
+
   if series.find_where(value => not value.is_finite()) is some(index) { fail :not_finite(index) }
 
   ripple_depth = ripples.rounding_depth(series)

@@ -1,5 +1,7 @@
 // Finds where a series turns and where it crosses zero.
 
+import ./definitions { turning_points, was_positive, was_rising, zero_crossings }
+
 // A peak or a trough. A flat one lies at the middle of its run, which may be between two samples.
 pub data Point { at: F64, value: F64 }
 
@@ -27,8 +29,13 @@ pub fn find_turns(series: [F64]) -> Turns {
 // Counts the times that a series goes from rising to falling, or back. A flat peak counts once, and
 // a pause on a slope doesn't count.
 pub fn count_turning_points(series: [F64]) -> Size {
+  claim result == turning_points(series)
+
   var count = 0, heading = 0
   for i in 1..series.size {
+    invariant count == turning_points(series[..min(i, series.size)])
+    invariant heading == sign_of(was_rising(series[..min(i, series.size)]))
+
     step = direction(series[i - 1], series[i])
     if step == 0 { continue }
     if step == -heading { count += 1 }
@@ -41,8 +48,13 @@ pub fn count_turning_points(series: [F64]) -> Size {
 // Counts the times that a series goes from above zero to below it, or back. Touching zero and
 // returning to the same side doesn't count.
 pub fn count_zero_crossings(series: [F64]) -> Size {
+  claim result == zero_crossings(series)
+
   var count = 0, last_side = 0
-  for value in series {
+  for i, value in series {
+    invariant count == zero_crossings(series[..i])
+      and last_side == sign_of(was_positive(series[..i]))
+
     side = direction(0.0, value)
     if side == 0 { continue }
     if side == -last_side { count += 1 }
@@ -54,7 +66,17 @@ pub fn count_zero_crossings(series: [F64]) -> Size {
 
 // Says whether the counts of turning points and zero crossings differ by at most one.
 pub fn is_clean(series: [F64]) -> Bool {
+  claim result == (-1 <= turning_points(series) - zero_crossings(series) <= 1)
+
   (count_turning_points(series) - count_zero_crossings(series)).abs() <= 1
+}
+
+spec fn sign_of(is_up: Bool?) -> Int {
+  if is_up is some(up) {
+    if up { 1 } else { -1 }
+  } else {
+    0
+  }
 }
 
 // Returns 1 for a rise, -1 for a fall and 0 for neither.

@@ -9,21 +9,21 @@ fn sign_changes(numbers: [F64]) -> Int {
   max(signs.size - 1, 0)
 }
 
-pub fn turning_points(series: [F64]) -> Int {
+pub fn count_turns(series: [F64]) -> Int {
   sign_changes(List.filled_by(max(series.size - 1, 0), i => series[i + 1] - series[i]))
 }
 
 pub fn expect_rules_hold(series: [F64], found: Decomposition, sample_rate: F64 = 1.0) {
   expect found.trend.size == series.size
   expect found.trend.all(value => value.is_finite())
-  expect turning_points(found.trend) < 3
-  if turning_points(series) < 3 { expect found.oscillations.is_empty() }
+  expect count_turns(found.trend) < 3
+  if count_turns(series) < 3 { expect found.oscillations.is_empty() }
 
   for oscillation in found.oscillations {
     values = oscillation.values
     expect values.size == series.size
     expect values.all(value => value.is_finite())
-    expect oscillation.is_clean == ((turning_points(values) - sign_changes(values)).abs() <= 1)
+    expect oscillation.is_clean == ((count_turns(values) - sign_changes(values)).abs() <= 1)
 
     expect oscillation.frequency.size == series.size and oscillation.amplitude.size == series.size
     expect oscillation.frequency.all(frequency => 0.0 <= frequency <= sample_rate / 2.0)

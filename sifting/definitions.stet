@@ -1,0 +1,42 @@
+// What turning points and zero crossings are, for claims. Nothing here is shared with the code that
+// counts them.
+
+// Whether the latest step that wasn't level went up, or none if they were all level.
+pub spec fn was_rising(series: [F64]) -> Bool? {
+  if series.size < 2 { return none }
+  (before, last) = (series[series.size - 2], series[series.size - 1])
+  if last > before {
+    true
+  } else if last < before {
+    false
+  } else {
+    was_rising(series[..series.size - 1])
+  }
+}
+
+// Whether the latest sample that wasn't zero was above it, or none if they were all zero.
+pub spec fn was_positive(series: [F64]) -> Bool? {
+  last = series.last() else return none
+  if last > 0.0 {
+    true
+  } else if last < 0.0 {
+    false
+  } else {
+    was_positive(series[..series.size - 1])
+  }
+}
+
+pub spec fn turning_points(series: [F64]) -> Int {
+  if series.is_empty() { return 0 }
+  earlier = series[..series.size - 1]
+  turning_points(earlier) + if has_flipped(was_rising(earlier), was_rising(series)) { 1 } else { 0 }
+}
+
+pub spec fn zero_crossings(series: [F64]) -> Int {
+  if series.is_empty() { return 0 }
+  earlier = series[..series.size - 1]
+  zero_crossings(earlier)
+    + if has_flipped(was_positive(earlier), was_positive(series)) { 1 } else { 0 }
+}
+
+spec fn has_flipped(before: Bool?, after: Bool?) -> Bool { before is not none and before != after }
