@@ -3,7 +3,7 @@
 pub module
 
 import ./frequency/instantaneous
-import ./sifting/definitions { turning_points, zero_crossings }
+import ./sifting/definitions { is_finite_series, turning_points, zero_crossings }
 import ./sifting/ensemble { Ensemble }
 import ./sifting/extraction
 import ./sifting/shape
@@ -55,6 +55,10 @@ pub fn decompose(series: [F64], options: Options = Options {}) -> Decomposition 
     is_marked_rightly(result) and turning_points(result.trend) < 3
   }
 
+  claim if succeeds { has_finite_samples(result, series.size) }
+  claim (fails :not_finite(_)) == series.any(value => not value.is_finite())
+  claim terminates
+
   parts = extraction.extract(series, options.give_up_after, (remainder, ripple_depth) => {
     sift.slow_part(remainder, ripple_depth, options.settings())
   })
@@ -74,6 +78,9 @@ pub fn decompose_with_noise(
     is_marked_rightly(result) and turning_points(result.trend) < 3
   }
 
+  claim if succeeds { has_finite_samples(result, series.size) }
+  claim (fails :not_finite(_)) == series.any(value => not value.is_finite())
+
   var ensemble = Ensemble(series.size, noise.pairs, noise.strength, noise.seed, options.settings())
   parts = extraction.extract(series, options.give_up_after, (remainder, ripple_depth) => {
     ensemble.slow_part(remainder, ripple_depth)
@@ -85,6 +92,14 @@ pub fn decompose_with_noise(
 spec fn is_marked_rightly(found: Decomposition) -> Bool {
   every each in found.oscillations {
     each.is_clean == (-1 <= turning_points(each.values) - zero_crossings(each.values) <= 1)
+  }
+}
+
+spec fn has_finite_samples(found: Decomposition, size: Int) -> Bool {
+  is_finite_series(found.trend, size) and every each in found.oscillations {
+    is_finite_series(each.values, size)
+      and is_finite_series(each.amplitude, size)
+      and each.frequency.size == size
   }
 }
 

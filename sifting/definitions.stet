@@ -39,4 +39,8 @@ pub spec fn zero_crossings(series: [F64]) -> Int {
     + if has_flipped(was_positive(earlier), was_positive(series)) { 1 } else { 0 }
 }
 
+pub spec fn is_finite_series(series: [F64], size: Int) -> Bool {
+  series.size == size and every value in series { value.is_finite() }
+}
+
 spec fn has_flipped(before: Bool?, after: Bool?) -> Bool { before is not none and before != after }

@@ -1,6 +1,6 @@
 // Takes oscillations off a series one after another, until only the trend is left.
 
-import ./definitions { turning_points }
+import ./definitions { is_finite_series, turning_points }
 import ./envelopes
 import ./ripples
 
@@ -27,6 +27,10 @@ pub Problem is Shown {
 pub fn extract(series: [F64], give_up_after: Int, slow_part: fn([F64], F64) -> List<F64>) -> Parts
     fails Problem {
   claim if succeeds { turning_points(result.trend) < 3 }
+  claim if succeeds { is_finite_series(result.trend, series.size) }
+  claim if succeeds {
+    every values in result.oscillations { is_finite_series(values, series.size) }
+  }
 
   if series.find_where(value => not value.is_finite()) is some(index) { fail :not_finite(index) }
 
@@ -38,6 +42,7 @@ pub fn extract(series: [F64], give_up_after: Int, slow_part: fn([F64], F64) -> L
     if oscillations.size >= give_up_after { fail :gave_up(oscillations.size) }
 
     var slow = slow_part(remainder, ripple_depth)
+    if slow.size != series.size { panic("a remainder is as long as its series") }
     ripples.flatten(edit slow, ripple_depth)
     var fast = List.filled_by(series.size, i => remainder[i] - slow[i])
     ripples.flatten(edit fast, ripple_depth)

@@ -1,8 +1,15 @@
 // Removes the wiggles that rounding leaves where a series is nearly level. Each would count as two
 // turning points, and extraction would go on drawing envelopes through them.
 
+import ./definitions { is_finite_series }
+
 // Returns the largest absolute value, or 0 for an empty series.
 pub fn magnitude(series: [F64]) -> F64 {
+  claim if is_finite_series(series, series.size) {
+    (every value in series { value.abs() <= result })
+      and (result == 0.0 or any value in series { value.abs() == result })
+  }
+
   var largest = 0.0
   for value in series { largest = max(largest, value.abs()) }
   largest
@@ -17,12 +24,29 @@ pub fn rounding_depth(series: [F64]) -> F64 {
 
 // Holds the series level wherever it turns back by no more than `depth`.
 pub fn flatten(edit series: [F64], depth: F64) {
+  claim if depth >= 0.0 and is_finite_series(old series, series.size) {
+    every i, value in series {
+      value.is_finite() and ((old series)[i] - value).abs() <= depth
+    }
+  }
+
   var held = series.first() else return
   departure = series.first_where(value => (value - held).abs() > depth) else series[series.size - 1]
-  var heading = if departure >= held { 1.0 } else { -1.0 }
-  for edit value in series {
-    retreat = heading * (held - value)
-    if retreat > depth { heading = -heading } else if retreat > 0.0 { value = held }
+  var is_rising = departure >= held
+  spec before = series
+  spec applies = depth >= 0.0 and is_finite_series(before, series.size)
+
+  for at, edit value in series {
+    invariant if applies { held.is_finite() }
+    invariant every i in at..series.size { identical(series[i], before[i]) }
+    invariant if applies {
+      every i in 0..at {
+        series[i].is_finite() and (before[i] - series[i]).abs() <= depth
+      }
+    }
+
+    retreat = if is_rising { -(value - held) } else { value - held }
+    if retreat > depth { is_rising = not is_rising } else if retreat > 0.0 { value = held }
     held = value
   }
 }
