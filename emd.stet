@@ -3,6 +3,7 @@
 pub module
 
 import ./frequency/instantaneous
+import ./sifting/adding_back { adds_back }
 import ./sifting/definitions { is_finite_series, turning_points, zero_crossings }
 import ./sifting/ensemble { Ensemble }
 import ./sifting/extraction
@@ -52,6 +53,10 @@ pub data Decomposition { oscillations: List<Oscillation>, trend: List<F64> }
 // Separates evenly spaced samples into oscillations and a trend, which add back to them.
 pub fn decompose(series: [F64], options: Options = Options {}) -> Decomposition fails Problem {
   claim if succeeds {
+    adds_back(series, values_of(result.oscillations), result.trend)
+  }
+
+  claim if succeeds {
     is_marked_rightly(result) and turning_points(result.trend) < 3
   }
 
@@ -75,6 +80,10 @@ pub fn decompose_with_noise(
   options: Options = Options {},
 ) -> Decomposition fails Problem {
   claim if succeeds {
+    adds_back(series, values_of(result.oscillations), result.trend)
+  }
+
+  claim if succeeds {
     is_marked_rightly(result) and turning_points(result.trend) < 3
   }
 
@@ -87,6 +96,10 @@ pub fn decompose_with_noise(
   })
 
   describe(parts, options.sample_rate)
+}
+
+spec fn values_of(oscillations: [Oscillation]) -> [List<F64>] {
+  oscillations.map(each => each.values)
 }
 
 spec fn is_marked_rightly(found: Decomposition) -> Bool {
@@ -108,6 +121,10 @@ fn Options.settings(self) -> sift.Settings {
 }
 
 fn describe(take parts: extraction.Parts, sample_rate: F64) -> Decomposition fails Problem {
+  claim if succeeds {
+    identical(values_of(result.oscillations), (old parts).oscillations[..])
+  }
+
   var oscillations = List<Oscillation>()
   for values in take parts.oscillations {
     instantaneous.Measures { frequency, amplitude } = instantaneous.measure(values)

@@ -1,5 +1,6 @@
 // Takes oscillations off a series one after another, until only the trend is left.
 
+import ./adding_back { adds_back }
 import ./definitions { is_finite_series, turning_points }
 import ./envelopes
 import ./ripples
@@ -26,6 +27,7 @@ pub Problem is Shown {
 // remainder. Whatever it proposes, the oscillation is the difference, so the parts add back.
 pub fn extract(series: [F64], give_up_after: Int, slow_part: fn([F64], F64) -> List<F64>) -> Parts
     fails Problem {
+  claim if succeeds { adds_back(series, result.oscillations, result.trend) }
   claim if succeeds { turning_points(result.trend) < 3 }
   claim if succeeds { is_finite_series(result.trend, series.size) }
   claim if succeeds {
@@ -37,17 +39,24 @@ pub fn extract(series: [F64], give_up_after: Int, slow_part: fn([F64], F64) -> L
   ripple_depth = ripples.rounding_depth(series)
   var oscillations = List<List<F64>>(), remainder = copy series
   ripples.flatten(edit remainder, ripple_depth)
+  proof adding_back.at_the_start(series, remainder, ripple_depth)
+
   while envelopes.can_be_drawn(remainder) {
+    invariant adds_back(series, oscillations, remainder)
+
     // Nothing makes sifting converge. A remainder can even gain turning points, as after spikes.
     if oscillations.size >= give_up_after { fail :gave_up(oscillations.size) }
 
     var slow = slow_part(remainder, ripple_depth)
     if slow.size != series.size { panic("a remainder is as long as its series") }
-    ripples.flatten(edit slow, ripple_depth)
-    var fast = List.filled_by(series.size, i => remainder[i] - slow[i])
-    ripples.flatten(edit fast, ripple_depth)
     check_finite(slow)
+    ripples.flatten(edit slow, ripple_depth)
+
+    var fast = List.filled_by(series.size, i => remainder[i] - slow[i])
     check_finite(fast)
+    ripples.flatten(edit fast, ripple_depth)
+    proof adding_back.after_extracting(series, oscillations, remainder, fast, slow, ripple_depth)
+
     oscillations.push(fast)
     remainder = slow
   }

@@ -1,6 +1,7 @@
 // Removes the wiggles that rounding leaves where a series is nearly level. Each would count as two
 // turning points, and extraction would go on drawing envelopes through them.
 
+import ./adding_back { is_shallow }
 import ./definitions { is_finite_series }
 
 // Returns the largest absolute value, or 0 for an empty series.
@@ -18,6 +19,8 @@ pub fn magnitude(series: [F64]) -> F64 {
 // Returns the depth of ripple that rounding can cause in work on this series. It's 16 to 32 times
 // the spacing of floats at the largest sample.
 pub fn rounding_depth(series: [F64]) -> F64 {
+  claim if is_finite_series(series, series.size) { result >= 0.0 and is_shallow(result, series) }
+
   // Below the smallest normal float, the spacing stops shrinking.
   16.0 * F64.epsilon() * max(magnitude(series), F64.smallest_normal())
 }
