@@ -1,0 +1,33 @@
+// Decomposes long series, on real threads, and checks the rules that a user relies on.
+
+import emd
+import random
+
+fn check(name: Str, series: [F64], found: emd.Decomposition) {
+  var worst = 0.0
+  for i, value in series {
+    var total = found.trend[i]
+    for oscillation in found.oscillations { total += oscillation.values[i] }
+    worst = max(worst, (total - value).abs())
+  }
+
+  Console.print("{name}: {found.oscillations.size} oscillations, which add back within {worst}")
+  if not (worst < 1e-12) { panic("the parts don't add back") }
+  if not (10 <= found.oscillations.size <= 25) {
+    panic("noise has about one oscillation an octave")
+  }
+}
+
+fn main() {
+  var rng = random.new(1), series = List<F64>()
+  for _ in 0..1_000_000 { series.push(rng.normal()) }
+
+  plain = emd.decompose(series)
+  check("a million samples", series, plain)
+  if not plain.oscillations.all(each => each.is_clean) { panic("an oscillation isn't clean") }
+
+  (part, noise) = (series[..10_000], emd.Noise { pairs: 20 })
+  assisted = emd.decompose_with_noise(part, noise)
+  check("ten thousand, with noise", part, assisted)
+  if assisted != emd.decompose_with_noise(part, noise) { panic("the same seed gave two answers") }
+}
