@@ -41,42 +41,35 @@ fn roots_of_unity(size: Size) -> List<Complex> {
 }
 
 // A fast Fourier transform, which leaves the spectrum in bit-reversed order. That's the order that
-// `from_spectrum` takes, so nothing has to be shuffled.
+// `from_spectrum` takes, so nothing has to be shuffled. It finishes one half before it starts the
+// other, so that most stages work within the cache.
 fn to_spectrum(edit points: [Complex], roots: [Complex]) {
-  var half = points.size / 2
-  while half > 0 {
-    each_pair(edit points, half, roots, (a, b, root) => (a.plus(b), a.minus(b).times(root)))
-    half /= 2
+  half = points.size / 2
+  for k in 0..half {
+    (a, b) = (points[k], points[half + k])
+    points[k] = a.plus(b)
+    points[half + k] = a.minus(b).times(roots[half + k])
+  }
+
+  if half > 1 {
+    to_spectrum(edit points[..half], roots)
+    to_spectrum(edit points[half..], roots)
   }
 }
 
 // Undoes `to_spectrum`, except that it leaves each point multiplied by the number of points.
 fn from_spectrum(edit points: [Complex], roots: [Complex]) {
-  var half = 1
-  while half < points.size {
-    each_pair(edit points, half, roots, (a, b, root) => {
-      turned = b.times(Complex { re: root.re, im: -root.im })
-      (a.plus(turned), a.minus(turned))
-    })
-
-    half *= 2
+  half = points.size / 2
+  if half > 1 {
+    from_spectrum(edit points[..half], roots)
+    from_spectrum(edit points[half..], roots)
   }
-}
 
-// One stage of a transform, which combines each point with the one that's `half` places on.
-inline fn each_pair(
-  edit points: [Complex],
-  half: Size,
-  roots: [Complex],
-  combine: fn(Complex, Complex, Complex) -> (Complex, Complex),
-) {
-  require half > 0
-
-  for block in 0..points.size / (2 * half) {
-    for k in 0..half {
-      at = 2 * half * block + k
-      (points[at], points[at + half]) = combine(points[at], points[at + half], roots[half + k])
-    }
+  for k in 0..half {
+    root = roots[half + k]
+    (a, b) = (points[k], points[half + k].times(Complex { re: root.re, im: -root.im }))
+    points[k] = a.plus(b)
+    points[half + k] = a.minus(b)
   }
 }
 
