@@ -2,7 +2,8 @@
 
 ## Open questions
 - **How few turning points are too few for envelopes?** SPEC.md doesn't say. We take fewer than three, since one peak and one trough can only give two level lines. So a single cycle stays in the trend.
-- **What if sifting never gives a clean oscillation?** SPEC.md says to repeat until it does, but nothing makes that end. We stop after a number of sifts that the caller can change, and return the oscillation without the clean mark.
+- **What if sifting never gives a clean oscillation?** SPEC.md says to repeat until it does, but nothing makes that end. We stop after a number of sifts that the caller can change, and return the oscillation without the clean mark if it hasn't earned it.
+- **What if the remainder never runs out of turning points?** Nothing in the method rules that out, though no series is known to do it. We refuse the series after 100 oscillations, which the caller can change, and never return a trend that still oscillates.
 
 ## Rules that must always hold
 1. The oscillations and the trend add back to my series within rounding, with or without noise.
@@ -11,3 +12,11 @@
 4. Rhythms that are well apart come out separately, from fast to slow, each with the frequency and amplitude that it has at each moment.
 5. I never get a NaN or an infinity. A series that can't be decomposed is refused, with the reason.
 6. The same series, options and seed give me the same answer.
+
+## Other rules
+- A flat peak or trough is one turning point, at its middle. A pause on a slope isn't one, and nor is either end of the series.
+- A zero crossing is a change of sign between samples that aren't zero. Touching zero and going back isn't one.
+- A wiggle no deeper than 16 × 2^-52 of the largest sample is taken for rounding. It's flattened, and never becomes an oscillation. Below the smallest normal float, that depth stays at 16 of the smallest steps.
+- Every oscillation is sifted at least once, even if the remainder is already clean. So a faint slow rhythm is still separated from a strong fast one.
+- Where an oscillation's phase briefly runs backward, the frequency is the speed at which it does, and isn't negative.
+- `:not_finite` names the first bad sample.

@@ -1,2 +1,76 @@
 # emd
-A Stet package that separates a signal into oscillations, from fast to slow, by empirical mode decomposition.
+A Stet package that separates a signal into oscillations, from fast to slow, by empirical mode decomposition. It suits rhythms that speed up and slow down too much for a fixed frequency to describe them.
+
+It draws spline envelopes through the peaks and troughs, and subtracts their average until one clean oscillation remains. It removes that and starts again, until what's left has fewer than three turning points. You get each oscillation with its frequency and amplitude at every sample, and the leftover trend.
+
+## Using it
+Add the package to your project with `stet add PATH/TO/THIS/FOLDER signals/emd`, and then:
+
+```stet
+import math { tau }
+import signals/emd
+
+fn main() {
+  // Four seconds at 1000 Hz, of a rhythm that goes from 20 Hz to 60 Hz, on a steady 3 Hz one.
+  series = List.filled_by(4000, i => {
+    t = F64(i) / 1000.0
+    (tau * (20.0 * t + 5.0 * t * t)).sin() + (tau * 3.0 * t).sin()
+  })
+
+  options = emd.Options { sample_rate: 1000.0 }
+  found = emd.decompose(series, options)
+  fastest = found.oscillations[0]
+  Console.print("{fastest.frequency[2000].to_fixed(0)} Hz after two seconds")  // 40 Hz
+
+  assisted = emd.decompose_with_noise(series, emd.Noise { seed: 7 }, options)
+  Console.print("{assisted.oscillations.size} oscillations with noise")
+}
+```
+
+demo/main.stet is a longer example. The samples have to be evenly spaced. Both calls return a `Decomposition`, which has a `trend` and a list of `oscillations`. That list is empty if the series has fewer than three turning points.
+
+| An oscillation's | Is |
+|-|-|
+| `values` | Its share of each sample |
+| `frequency` | Its frequency at each sample, from 0 to half the sample rate |
+| `amplitude` | Its amplitude at each sample. Both of these come from its Hilbert transform |
+| `is_clean` | Whether its counts of turning points and zero crossings differ by at most one |
+
+| `Options` | Default | |
+|-|-|-|
+| `sample_rate` | 1 | Samples per unit of time. Frequencies are in cycles per that unit |
+| `tolerance` | 0.02 | How small the envelopes' average has to get, beside the oscillation. Less separates close rhythms better, and takes longer |
+| `max_sifts` | 1000 | After this many sifts, an oscillation is taken as it is, clean or not |
+| `give_up_after` | 100 | A series that needs more oscillations is refused. A million samples of noise need about 18 |
+
+| `Noise` | Default | |
+|-|-|-|
+| `pairs` | 50 | Each pair is a copy with noise added, and a copy with the same noise subtracted |
+| `strength` | 0.2 | The noise's standard deviation, as a fraction of that of what's being sifted |
+| `seed` | 0 | The same seed gives the same answer |
+
+Every setting but the seed has to be finite and above zero, and one that isn't is a panic. Test a number from outside your program with `emd.Positive.of(x)` or `emd.Count.of(n)`.
+
+A call fails with an `emd.Problem`: `:not_finite(index)` for a NaN or an infinity, `:overflow` if a result is too large for an F64, or `:gave_up(count)`.
+
+## What to expect
+- **Use noise when a rhythm comes and goes.** Without it, the first oscillation holds the fast rhythm where there is one, and a slower rhythm elsewhere. With it, the parts still add back, but about half aren't clean, the first few may hold only leftover noise, and one rhythm may be shared between two neighbors. The method is the improved complete ensemble of Colominas, Schlotthauer and Torres (2014).
+- **Trust the middle most.** Envelopes and frequencies are extrapolated near the ends, which affects a cycle or two. Across a long silence there's nothing to draw envelopes through, and oscillations can swing to several times the signal's size and cancel each other.
+- **Look at the amplitude too.** What sifting misses comes out as faint extra oscillations, above all with few samples to a cycle. A frequency means little where its amplitude is near zero. Rhythms less than about an octave apart come out as one that beats.
+- **Time and memory.** A million samples of white noise took 8 s and 600 MB. With the default noise, 100,000 took 16 s on four cores, and 150 MB.
+
+## What's proved
+For both calls, whenever they return a result:
+- **The parts add back.** Subtracting the oscillations from a sample leaves the trend, within 2e-14 × T for each part. T is any number from 1e-30 to 1e50 that bounds the series, the oscillations and the differences on the way. This covers up to a million oscillations.
+- An oscillation is marked clean exactly when its counts of turning points and zero crossings differ by at most one.
+- The trend has fewer than three turning points.
+- Every list has an item for each sample. Values, amplitudes and the trend are finite, which is checked on every call.
+
+A call fails with `:not_finite` exactly when a sample is a NaN or an infinity. `decompose` never loops forever.
+
+## What's only tested
+- That a finite series gets a result, and not a panic, `:gave_up` or a needless `:overflow`, and that `decompose_with_noise` ends.
+- That known rhythms come out separately and from fast to slow, with the right frequencies and amplitudes, and that frequencies stay in their range.
+- That sifting makes oscillations clean, and that nothing is extracted from a series with too few turning points.
+- That the parts add back within 5e-15 of the largest sample for each part, from the smallest floats to the largest.
+- That a seed repeats its answer.
