@@ -123,7 +123,10 @@ fn Options.settings(self) -> sift.Settings {
 fn describe(take parts: extraction.Parts, sample_rate: F64) -> Decomposition fails Problem {
   claim if succeeds {
     identical(values_of(result.oscillations), (old parts).oscillations[..])
+      and identical(result.trend, (old parts).trend)
   }
+
+  claim if succeeds { is_marked_rightly(result) } else { fails :overflow }
 
   var oscillations = List<Oscillation>()
   for values in take parts.oscillations {

@@ -44,6 +44,8 @@ fn roots_of_unity(size: Size) -> List<Complex> {
 // `from_spectrum` takes, so nothing has to be shuffled. It finishes one half before it starts the
 // other, so that most stages work within the cache.
 fn to_spectrum(edit points: [Complex], roots: [Complex]) {
+  claim terminates
+
   half = points.size / 2
   for k in 0..half {
     (a, b) = (points[k], points[half + k])
@@ -52,6 +54,7 @@ fn to_spectrum(edit points: [Complex], roots: [Complex]) {
   }
 
   if half > 1 {
+    // allow(deep-input): each level halves the points.
     to_spectrum(edit points[..half], roots)
     to_spectrum(edit points[half..], roots)
   }
@@ -59,8 +62,11 @@ fn to_spectrum(edit points: [Complex], roots: [Complex]) {
 
 // Undoes `to_spectrum`, except that it leaves each point multiplied by the number of points.
 fn from_spectrum(edit points: [Complex], roots: [Complex]) {
+  claim terminates
+
   half = points.size / 2
   if half > 1 {
+    // allow(deep-input): each level halves the points.
     from_spectrum(edit points[..half], roots)
     from_spectrum(edit points[half..], roots)
   }

@@ -27,6 +27,7 @@ pub Problem is Shown {
 // remainder. Whatever it proposes, the oscillation is the difference, so the parts add back.
 pub fn extract(series: [F64], give_up_after: Int, slow_part: fn([F64], F64) -> List<F64>) -> Parts
     fails Problem {
+  claim (fails :not_finite(_)) == series.any(value => not value.is_finite())
   claim if succeeds { adds_back(series, result.oscillations, result.trend) }
   claim if succeeds { turning_points(result.trend) < 3 }
   claim if succeeds { is_finite_series(result.trend, series.size) }

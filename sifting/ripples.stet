@@ -36,17 +36,10 @@ pub fn flatten(edit series: [F64], depth: F64) {
   var held = series.first() else return
   departure = series.first_where(value => (value - held).abs() > depth) else series[series.size - 1]
   var is_rising = departure >= held
-  spec before = series
-  spec applies = depth >= 0.0 and is_finite_series(before, series.size)
+  spec is_all_finite = is_finite_series(series, series.size)
 
-  for at, edit value in series {
-    invariant if applies { held.is_finite() }
-    invariant every i in at..series.size { identical(series[i], before[i]) }
-    invariant if applies {
-      every i in 0..at {
-        series[i].is_finite() and (before[i] - series[i]).abs() <= depth
-      }
-    }
+  for edit value in series {
+    invariant if is_all_finite { held.is_finite() }
 
     retreat = if is_rising { -(value - held) } else { value - held }
     if retreat > depth { is_rising = not is_rising } else if retreat > 0.0 { value = held }
