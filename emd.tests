@@ -1,7 +1,7 @@
 import math { tau }
 import random
 import ./tests/rules { expect_rules_hold, count_turns }
-import ./tests/signals { distance, plus, tone, white_noise }
+import ./tests/signals { distance, minus, plus, tone, white_noise }
 
 // With so few levels, generated series are full of flat runs and zeros.
 type Level = Int where -2 <= it <= 2
@@ -78,6 +78,28 @@ test "scattered spikes split into clean oscillations" {
 
 test "an oscillation that runs out of sifts isn't marked clean" {
   expect not checked(white_noise(1000, 0), Options { max_sifts: 1 }).oscillations[0].is_clean
+}
+
+// A tolerance and a number of sifts. The first pair stops by its tolerance, and the second by its
+// sifts.
+const unusual = [(0.3, 1000), (1e-9, 3)]
+
+test "the caller's tolerance and sifts reach the sifting" {
+  (tolerance, max_sifts) = each(unusual)
+  series = white_noise(100, 0)
+  found = checked(series, Options { tolerance, max_sifts })
+  slow = sift.slow_part(series, 0.0, sift.Settings { tolerance, max_sifts })
+  expect distance(found.oscillations[0].values, minus(series, slow)) < 1e-12
+}
+
+test "every setting reaches the sifting with noise" {
+  (tolerance, max_sifts) = each(unusual)
+  series = white_noise(100, 0)
+  noise = Noise { pairs: 3, strength: 0.4, seed: 9 }
+  found = decompose_with_noise(series, noise, Options { tolerance, max_sifts })
+  var ensemble = Ensemble(100, 3, 0.4, 9, sift.Settings { tolerance, max_sifts })
+  slow = ensemble.slow_part(series, 0.0)
+  expect distance(found.oscillations[0].values, minus(series, slow)) < 1e-12
 }
 
 test "turning a series over or around does the same to its parts" {
