@@ -132,6 +132,31 @@ test "wiggles the size of rounding end in the trend, even among the smallest flo
   expect checked([0.0, 1.0, 0.0, 1.0, 0.0].map(value => level + value * spacing)).oscillations == []
 }
 
+test "a wiggle is rounding up to 16 epsilons of the largest sample, and no further" {
+  top = each(1.0, -1.0).ldexp(each(0, -900, 900))
+  for (epsilons, count) in [(16.0, 0), (16.5, 1)] {
+    dip = top * (1.0 - epsilons * F64.epsilon())
+    expect checked([top, dip, top, dip, top]).oscillations.size == count
+  }
+}
+
+test "among the smallest floats, a wiggle is rounding up to 16 steps, and no further" {
+  for (steps, count) in [(16.0, 0), (17.0, 1)] {
+    peak = steps * 5e-324
+    expect checked([0.0, peak, 0.0, peak, 0.0]).oscillations.size == count
+  }
+}
+
+test "rounding in the work leaves no wiggles in the parts" {
+  series = List.filled_by(each(20..60), i => 0.1 + if i % 3 == 0 { 0.7 } else { 0.0 })
+  expect checked(series).oscillations.size == 1
+}
+
+test "peaks that differ only by rounding make no second oscillation" {
+  series = List.filled_by(60, i => [0.1, 0.8, 0.1, 0.8 + 4e-15][i % 4])
+  expect checked(series).oscillations.size == 1
+}
+
 test "a result that doesn't fit a float is refused" {
   top = F64.max_value()
   expect decompose([-top, top, 0.9 * top, top, 0.9 * top, top, -top]) fails :overflow

@@ -1,4 +1,4 @@
-import ../tests/signals { distance, tone, white_noise }
+import ../tests/signals { distance, plus, tone, white_noise }
 
 test "a tone has its frequency and amplitude, right to the ends" {
   period = each(2.5, 7.3, 40.0, 170.0)
@@ -20,6 +20,24 @@ test "a rhythm that speeds up and swells is followed" {
     expect (found.frequency[i] / frequency[i] - 1.0).abs() < allowed
     expect (found.amplitude[i] / amplitude[i] - 1.0).abs() < allowed
   }
+}
+
+test "a phase that runs backward has the speed at which it does" {
+  // The point is the sum of two arms that turn at these rates, of lengths 1 and 1/2. Where they
+  // point opposite ways, the short arm's speed wins.
+  (slow, fast) = (1.0 / 200.0, 1.0 / 50.0)
+  velocity = List.filled_by(2000, i => {
+    alignment = (tau * (fast - slow) * F64(i)).cos()
+    (slow + 0.25 * fast + 0.5 * (slow + fast) * alignment) / (1.25 + alignment)
+  })
+
+  expect velocity[900].is_near(-0.01, 1e-12)
+  found = measure(plus(tone(2000, 1.0 / slow), tone(2000, 1.0 / fast, 0.5)))
+  expect distance(found.frequency, velocity.map(value => value.abs()), margin: 500) < 0.001
+}
+
+test "no angle is swept from the origin, whatever the signs of its zeros" {
+  expect angle_swept([each(0.0, -0.0), -1.0], [each(0.0, -0.0), -1.0], 1) == 0.0
 }
 
 test "the fastest possible wave has half a cycle per sample" {

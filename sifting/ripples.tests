@@ -14,6 +14,11 @@ test "only shallow wiggles are flattened" {
   expect flattened([0.0, 2.0, 0.0, 2.0], 1.0) == [0.0, 2.0, 0.0, 2.0]
 }
 
+test "a wiggle of exactly the depth is flattened, even at the start" {
+  expect flattened([0.0, 5.0, 4.0, 9.0], 1.0) == [0.0, 5.0, 5.0, 9.0]
+  expect flattened([0.0, 1.0, -5.0], 1.0) == [0.0, 0.0, -5.0]
+}
+
 test "no sample moves further than the depth, and no turn is added" (levels: List<i8>, depth: u8) {
   series = levels.map(level => F64(level))
   flat = flattened(series, F64(depth))

@@ -13,6 +13,18 @@ pub fn count_turns(series: [F64]) -> Int {
   sign_changes(List.filled_by(max(series.size - 1, 0), i => series[i + 1] - series[i]))
 }
 
+// Returns the least that a series moves between one turning point and the next.
+fn shallowest_wiggle(series: [F64]) -> F64 {
+  var levels = copy series, turns = List<F64>()
+  levels.dedup()
+  for i in 1..levels.size - 1 {
+    if (levels[i] > levels[i - 1]) == (levels[i] > levels[i + 1]) { turns.push(levels[i]) }
+  }
+
+  depths = List.filled_by(max(turns.size - 1, 0), k => (turns[k + 1] - turns[k]).abs())
+  depths.min() else F64.infinity()
+}
+
 pub fn expect_rules_hold(series: [F64], found: Decomposition, sample_rate: F64 = 1.0) {
   expect found.trend.size == series.size
   expect found.trend.all(value => value.is_finite())
@@ -33,7 +45,12 @@ pub fn expect_rules_hold(series: [F64], found: Decomposition, sample_rate: F64 =
   }
 
   largest = series.map(value => value.abs()).max() else return
-  allowed = 5e-15 * F64(found.oscillations.size + 1) * max(largest, F64.smallest_normal())
+  scale = max(largest, F64.smallest_normal())
+  rounding = scale.ldexp(-48)  // This is 16 × 2^-52.
+  expect shallowest_wiggle(found.trend) > rounding
+  for oscillation in found.oscillations { expect shallowest_wiggle(oscillation.values) > rounding }
+
+  allowed = 5e-15 * F64(found.oscillations.size + 1) * scale
   for i, value in series {
     terms = found.oscillations.map(oscillation => oscillation.values[i]) + [found.trend[i], -value]
     expect math.exact_sum(terms).abs() <= allowed
