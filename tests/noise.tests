@@ -43,6 +43,12 @@ test "faint noise changes little" {
   expect distance(faint.oscillations[0].values, emd.decompose(series).oscillations[0].values) < 1e-8
 }
 
+test "noise that changes no sample changes nothing, even close to rounding" {
+  scale = each(0.1, 10.0 * F64.epsilon())
+  series = white_noise(100, 0).map(value => 1.0 + scale * value)
+  expect checked(series, Noise { pairs: 1, strength: 1e-30 }) == emd.decompose(series)
+}
+
 test "noise makes no oscillations out of a series that has none" {
   cases: List<List<F64>> = [[], [4.0], List.filled(50, 4.0), tone(50, 50.0)]
   for series in cases { expect checked(series, few).trend == series }
