@@ -1,5 +1,6 @@
-import emd { Decomposition, Noise, Options }
-import ./rules { expect_rules_hold }
+import emd { Decomposition, Noise, Options, Oscillation }
+import math { tau }
+import ./rules { count_turns, expect_rules_hold }
 import ./signals { distance, plus, tone, white_noise }
 
 type Level = Int where -2 <= it <= 2
@@ -16,6 +17,55 @@ fn checked(series: [F64], noise: Noise, options: Options = Options {}) -> Decomp
 fn best_match(found: Decomposition, part: [F64]) -> F64 {
   distances = found.oscillations.map(oscillation => distance(oscillation.values, part, margin: 100))
   distances.min() else F64.infinity()
+}
+
+fn mean(values: [F64]) -> F64 { math.sum(values) / F64(values.size) }
+
+// With noise, two neighbors may share a rhythm, and their amplitudes add up to its own. As their
+// shares drift, one runs a little fast and the other a little slow, which cancels between them.
+// Leftover noise makes every measure jitter, so they're averaged over 125 samples.
+fn expect_rhythm(holders: [Oscillation], frequency: [F64], amplitude: [F64]) {
+  expect 1 <= holders.size <= 2
+
+  for start in 250..frequency.size - 250 by 125 {
+    end = start + 125
+    var total = 0.0, weighted_pace = 0.0
+    for holder in holders {
+      share = mean(holder.amplitude[start..end]) / mean(amplitude[start..end])
+      pace = mean(holder.frequency[start..end]) / mean(frequency[start..end])
+      expect pace.is_near(1.0, 0.05)
+      total += share
+      weighted_pace += share * pace
+    }
+
+    expect total.is_near(1.0, 0.1)
+    expect (weighted_pace / total).is_near(1.0, 0.01)
+  }
+}
+
+test "with noise, two changing rhythms come out in order, with their frequency and amplitude" {
+  times = List.filled_by(2000, i => F64(i) / 1000.0)
+  speeding = times.map(t => (tau * (60.0 * t + 10.0 * t * t)).sin())
+  swelling = times.map(t => (1.0 + t / 2.0) * (tau * 8.0 * t).sin())
+  noise = Noise { seed: each(0..3) }
+  found = checked(plus(speeding, swelling), noise, Options { sample_rate: 1000.0 })
+
+  // The faint oscillations are leftover noise.
+  strong = found.oscillations.filter(oscillation => mean(oscillation.amplitude) > 0.1)
+  split = strong.count(oscillation => mean(oscillation.frequency) > 25.0)
+  expect_rhythm(strong[..split], times.map(t => 60.0 + 20.0 * t), times.map(_ => 1.0))
+  expect_rhythm(strong[split..], times.map(_ => 8.0), times.map(t => 1.0 + t / 2.0))
+}
+
+test "with noise, each oscillation of a random series is slower than the last" {
+  found = checked(white_noise(1000, each(10..15)), Noise { pairs: 5 })
+  expect 6 <= found.oscillations.size <= 10
+
+  for k in 1..found.oscillations.size {
+    (faster, slower) = (found.oscillations[k - 1], found.oscillations[k])
+    expect count_turns(slower.values) < count_turns(faster.values)
+    expect mean(slower.frequency) < mean(faster.frequency)
+  }
 }
 
 test "noise keeps a burst apart from the slow tone that it rides on" {
