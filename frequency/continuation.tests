@@ -18,3 +18,9 @@ test "silence stays silent" { expect after([0.0, 0.0, 0.0]).all(value => value =
 test "a curve that's running away is turned back" {
   expect after(List.filled_by(100, i => (F64(i - 99) / 50.0).exp())).all(value => value.abs() < 1.5)
 }
+
+// The best fit here is far faster than sampling allows, and would grow without limit.
+test "samples that are nothing like a sine don't run away" {
+  values = List.filled(200, 0.0) + [1e-3, -1.0]
+  expect after(values).all(value => value.abs() < 1000.0)
+}

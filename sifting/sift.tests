@@ -31,6 +31,30 @@ test "a smaller tolerance separates close tones better" {
   expect distance(tight, slow, margin: 300) < distance(loose, slow, margin: 300) / 4.0
 }
 
+test "sifting stops as soon as the envelopes' average is within the tolerance" {
+  series = plus(tone(600, 31.0), tone(600, 55.0))
+  tolerance = each(0.1, 0.05, 0.02, 0.01)
+  var slow = List.filled(600, 0.0), sifts = 0
+  loop {
+    fast = minus(series, slow)
+    drift = envelopes.midline(fast, shape.find_turns(fast), :smooth)
+    ratio = drift.map(value => value.abs()).sum() / fast.map(value => value.abs()).sum()
+    if sifts > 0 and ratio <= tolerance { break }
+    slow = plus(slow, drift)
+    sifts += 1
+  }
+
+  expect distance(slow_part(series, 0.0, Settings { ..usual, tolerance }), slow) < 1e-12
+}
+
+test "a riding wave is sifted only where it is" {
+  var series = List.filled_by(41, i => if i % 2 == 0 { 1.0 } else { -0.9 })
+  series[20] = -0.5
+  drift = midline_near_riding_waves(series, shape.find_turns(series))
+  expect drift[20].is_near(-0.7, 1e-12)
+  expect (drift[..17] + drift[24..]).all(value => value == 0.0)
+}
+
 test "what's sifted out of noise is clean" {
   series = white_noise(400, each(0..10))
   expect not shape.is_clean(series)
@@ -39,9 +63,9 @@ test "what's sifted out of noise is clean" {
 
 test "the size of a series makes no difference" {
   series = white_noise(100, 2)
-  exponent = each(-900, 1022)
-  scaled = slow_part(series.map(value => value.ldexp(exponent)), 0.0, usual)
-  expect scaled == slow_part(series, 0.0, usual).map(value => value.ldexp(exponent))
+  (exponent, depth) = (each(-900, 1022), each(0.0, 0.1))
+  scaled = slow_part(series.map(value => value.ldexp(exponent)), depth.ldexp(exponent), usual)
+  expect scaled == slow_part(series, depth, usual).map(value => value.ldexp(exponent))
 }
 
 test "long noise comes clean in a few sifts" {

@@ -25,7 +25,8 @@ test "a spline through three knots is the one worked out by hand" {
 }
 
 test "knots on a line give that line, even between samples" {
-  curve = spline([0.0, 1.5, 4.0, 20.0].map(at => Point { at, value: 3.0 - 2.0 * at }))
+  knots = [0.0, 1.5, 4.0, 20.0].map(at => Point { at, value: 3.0 - 2.0 * at })
+  curve = spline(knots, each(Style.all))
   for i, value in curve { expect value.is_near(3.0 - 2.0 * F64(i), 1e-12) }
 }
 
