@@ -16,6 +16,7 @@ pub fn can_be_drawn(series: [F64]) -> Bool {
 // Returns the average of the upper and lower envelopes at each sample.
 pub fn midline(series: [F64], turns: Turns, style: spline.Style) -> List<F64> {
   require series.size >= 1, turns.peaks.size >= 1, turns.troughs.size >= 1
+  claim result.size == series.size
 
   var middle = List.filled(series.size, 0.0)
   spline.add_spline(knots(series, turns.peaks, (a, b) => max(a, b)), style, 0.5, edit middle)
@@ -27,6 +28,7 @@ pub fn midline(series: [F64], turns: Turns, style: spline.Style) -> List<F64> {
 // value that's further out, so that the envelope never leaves an end sample outside.
 fn knots(series: [F64], turns: [Point], outer: fn(F64, F64) -> F64) -> List<Point> {
   require series.size >= 1, turns.size >= 1
+  claim result.size == turns.size + 2
 
   last = turns.size - 1
   end = F64(series.size - 1)

@@ -9,9 +9,21 @@ pub data Turns { peaks: List<Point>, troughs: List<Point> }
 
 // Returns the peaks and troughs in order. The two ends of a series are neither.
 pub fn find_turns(series: [F64]) -> Turns {
+  claim result.peaks.size + result.troughs.size == turning_points(series)
+  claim -1 <= result.peaks.size - result.troughs.size <= 1
+  claim lie_within(result.peaks, series.size) and lie_within(result.troughs, series.size)
+
   var peaks = List<Point>(), troughs = List<Point>()
   var heading = 0, run_start = 0
   for i in 1..series.size {
+    invariant peaks.size + troughs.size == turning_points(series[..min(i, series.size)])
+    invariant heading == sign_of(was_rising(series[..min(i, series.size)]))
+    invariant -1 <= heading <= 1 and 0 <= run_start < i
+    invariant if heading == 0 { peaks.size == 0 and troughs.size == 0 }
+    invariant if heading > 0 { 0 <= troughs.size - peaks.size <= 1 }
+    invariant if heading < 0 { 0 <= peaks.size - troughs.size <= 1 }
+    invariant lie_within(peaks, series.size) and lie_within(troughs, series.size)
+
     step = direction(series[i - 1], series[i])
     if step == 0 { continue }
     if step == -heading {
@@ -24,6 +36,10 @@ pub fn find_turns(series: [F64]) -> Turns {
   }
 
   Turns { peaks, troughs }
+}
+
+pub spec fn lie_within(turns: [Point], size: Int) -> Bool {
+  every turn in turns { 0.0 <= turn.at <= F64(size) - 1.0 }
 }
 
 // Counts the times that a series goes from rising to falling, or back. A flat peak counts once, and

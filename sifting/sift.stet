@@ -4,13 +4,17 @@ import math
 import ./envelopes
 import ./riding_waves
 import ./ripples
-import ./shape
+import ./shape { lie_within }
 
 pub data Settings { tolerance: F64, max_sifts: Int }
 
 // Returns what's left of a series without its fastest oscillation, which is all of it if it has too
 // few turning points for envelopes. Wiggles up to `ripple_depth` are put down to rounding.
 pub fn slow_part(series: [F64], ripple_depth: F64, settings: Settings) -> List<F64> {
+  claim result.size == series.size
+  claim never panics
+  claim terminates
+
   // Scaling by a power of two is exact, and keeps the splines clear of overflow and underflow.
   (_, exponent) = ripples.magnitude(series).frexp()
   scaled = series.map(value => value.ldexp(-exponent))
@@ -21,6 +25,8 @@ pub fn slow_part(series: [F64], ripple_depth: F64, settings: Settings) -> List<F
 // The slow part is kept as a sum of splines, and not found by subtracting the oscillation at the
 // end, so that it doesn't pick up the oscillation's rounding errors.
 fn sum_of_midlines(series: [F64], ripple_depth: F64, settings: Settings) -> List<F64> {
+  claim result.size == series.size
+
   var slow = List.filled(series.size, 0.0), fast = copy series, is_centered = false
   for sifts_done in 0..settings.max_sifts {
     turns = shape.find_turns(fast)
@@ -55,6 +61,10 @@ fn sum_of_midlines(series: [F64], ripple_depth: F64, settings: Settings) -> List
 // more. Sifting just around them ends sooner, and spares the amplitude elsewhere. The envelopes are
 // tight, since ones that cross each other can average to zero there, and leave the wave for good.
 fn midline_near_riding_waves(series: [F64], turns: shape.Turns) -> List<F64> {
+  require series.size >= 1, turns.peaks.size >= 1, turns.troughs.size >= 1
+  proved require lie_within(turns.peaks, series.size) and lie_within(turns.troughs, series.size)
+  claim result.size == series.size
+
   var midline = envelopes.midline(series, turns, :tight)
   for i, weight in riding_waves.weights(series.size, turns) { midline[i] *= weight }
   midline

@@ -41,6 +41,7 @@ pub fn add_spline(knots: [Point], style: Style, weight: F64, edit curve: [F64]) 
 // zero at both ends. The slopes solve a tridiagonal system, which takes one sweep each way.
 fn natural_slopes(knots: [Point]) -> List<F64> {
   require knots.size >= 2
+  claim result.size == knots.size
 
   last = knots.size - 1
   var slopes = List.filled(knots.size, 0.0), pull_of_next = List.filled(knots.size, 0.0)
