@@ -89,6 +89,7 @@ pub fn decompose_with_noise(
 
   claim if succeeds { has_finite_samples(result, series.size) }
   claim (fails :not_finite(_)) == series.any(value => not value.is_finite())
+  claim terminates
 
   var ensemble = Ensemble(series.size, noise.pairs, noise.strength, noise.seed, options.settings())
   parts = extraction.extract(series, options.give_up_after, (remainder, ripple_depth) => {

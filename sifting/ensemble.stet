@@ -27,12 +27,22 @@ pub fn Ensemble.new(
   seed: Int,
   settings: sift.Settings,
 ) -> Ensemble {
+  require pairs >= 0
+  claim result.has_size(size)
+
   noises = List.filled_by(pairs, pair => white_noise(size, seed, pair))
   Ensemble { noises, strength, settings }
 }
 
+pub fn Ensemble.has_size(self, size: Int) -> Bool { @noises.all(noise => noise.size == size) }
+
 // Returns the remainder without its fastest oscillation, and moves on to the noise's next scale.
 pub fn Ensemble.slow_part(edit self, remainder: [F64], ripple_depth: F64) -> List<F64> {
+  require @has_size(remainder.size)
+  claim @has_size(remainder.size) and result.size == remainder.size
+  claim never panics
+  claim terminates
+
   // Once the noise has run out, all the copies would be the same.
   if not @noises.any(noise => envelopes.can_be_drawn(noise)) {
     return sift.slow_part(remainder, ripple_depth, @settings)
@@ -41,9 +51,19 @@ pub fn Ensemble.slow_part(edit self, remainder: [F64], ripple_depth: F64) -> Lis
   (gain, settings, pairs) = (@strength * standard_deviation(remainder), @settings, @noises.size)
   var average = List.filled(remainder.size, 0.0)
   for start in 0..pairs by batch_size {
+    invariant average.size == remainder.size and @noises.size == pairs
+    invariant @has_size(remainder.size)
+
     batch = @noises[start..min(start + batch_size, pairs)]
     trials = parallel.map(batch, noise => sift_pair(remainder, noise, gain, ripple_depth, settings))
+    prove every k in 0..trials.size {
+      trials[k].slow.size == remainder.size and trials[k].noise_left.size == remainder.size
+    }
+
     for k, trial in take trials {
+      invariant average.size == remainder.size and @noises.size == pairs
+      invariant @has_size(remainder.size)
+
       for i, value in trial.slow { average[i] += value / F64(pairs) }
       @noises[start + k] = trial.noise_left
     }
@@ -61,6 +81,11 @@ fn sift_pair(
   ripple_depth: F64,
   settings: sift.Settings,
 ) -> Trial {
+  require noise.size == remainder.size
+  claim result.slow.size == remainder.size and result.noise_left.size == remainder.size
+  claim never panics
+  claim terminates
+
   noise_depth = ripples.rounding_depth(noise)
   var noise_left = sift.slow_part(noise, noise_depth, settings)
   ripples.flatten(edit noise_left, noise_depth)
@@ -76,6 +101,8 @@ fn sift_pair(
 }
 
 fn white_noise(size: Size, seed: Int, pair: Int) -> List<F64> {
+  claim result.size == size
+
   var rng = random.stream(seed, pair), noise = List<F64>()
   for _ in 0..size { noise.push(rng.normal()) }
   noise
