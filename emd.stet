@@ -2,6 +2,10 @@
 
 pub module
 
+// This covers all the code that a call reaches. It also proves that the Fourier transform's
+// recursion fits the stack, which a `never panics` claim can't.
+must not panic
+
 import ./frequency/instantaneous
 import ./sifting/adding_back { adds_back }
 import ./sifting/definitions { is_finite_series, turning_points, zero_crossings }
@@ -63,6 +67,7 @@ pub fn decompose(series: [F64], options: Options = Options {}) -> Decomposition 
   claim if succeeds { has_finite_samples(result, series.size) }
   claim (fails :not_finite(_)) == series.any(value => not value.is_finite())
   claim terminates
+  claim never panics except ["deep recursion"]
 
   parts = extraction.extract(series, options.give_up_after, (remainder, ripple_depth) => {
     sift.slow_part(remainder, ripple_depth, options.settings())
@@ -90,9 +95,12 @@ pub fn decompose_with_noise(
   claim if succeeds { has_finite_samples(result, series.size) }
   claim (fails :not_finite(_)) == series.any(value => not value.is_finite())
   claim terminates
+  claim never panics except ["deep recursion"]
 
   var ensemble = Ensemble(series.size, noise.pairs, noise.strength, noise.seed, options.settings())
   parts = extraction.extract(series, options.give_up_after, (remainder, ripple_depth) => {
+    invariant ensemble.size == series.size
+
     ensemble.slow_part(remainder, ripple_depth)
   })
 
@@ -122,12 +130,18 @@ fn Options.settings(self) -> sift.Settings {
 }
 
 fn describe(take parts: extraction.Parts, sample_rate: F64) -> Decomposition fails Problem {
+  proved require every values in parts.oscillations { values.size >= 2 }
   claim if succeeds {
     identical(values_of(result.oscillations), (old parts).oscillations[..])
       and identical(result.trend, (old parts).trend)
   }
 
   claim if succeeds { is_marked_rightly(result) } else { fails :overflow }
+  claim if succeeds {
+    every each in result.oscillations {
+      is_finite_series(each.amplitude, each.values.size) and each.frequency.size == each.values.size
+    }
+  }
 
   var oscillations = List<Oscillation>()
   for values in take parts.oscillations {

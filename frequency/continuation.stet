@@ -8,6 +8,7 @@ import math { pi }
 // fit.
 pub fn after(values: [F64]) -> List<F64> {
   require values.size >= 2
+  claim result.size >= 1
 
   recent = last_cycle(values)
   pull = restoring_pull(recent)

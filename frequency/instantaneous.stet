@@ -31,6 +31,8 @@ pub fn measure(values: [F64]) -> Measures {
 // backward where it passes close to the origin, and that counts as speed too, since a real signal
 // has no negative frequencies.
 fn angle_swept(x: [F64], y: [F64], i: Int) -> F64 {
+  require 1 <= i < x.size, y.size == x.size
+
   cross = x[i - 1] * y[i] - y[i - 1] * x[i]
   dot = x[i - 1] * x[i] + y[i - 1] * y[i]
   if cross == 0.0 and dot == 0.0 { 0.0 } else { cross.abs().atan2(dot) }

@@ -16,7 +16,13 @@ import ./sift
 const batch_size = 16
 
 // Each of `noises` is what's left of one pair's white noise, which began with a variance of 1.
-pub type Ensemble { noises: List<List<F64>>, strength: F64, settings: sift.Settings }
+pub type Ensemble {
+  pub readonly size: Size,
+  noises: List<List<F64>>,
+  strength: F64,
+  settings: sift.Settings,
+}
+  claim every noise in @noises { noise.size == @size }
 
 data Trial { slow: List<F64>, noise_left: List<F64> }
 
@@ -28,18 +34,16 @@ pub fn Ensemble.new(
   settings: sift.Settings,
 ) -> Ensemble {
   require pairs >= 0
-  claim result.has_size(size)
+  claim result.size == size
 
   noises = List.filled_by(pairs, pair => white_noise(size, seed, pair))
-  Ensemble { noises, strength, settings }
+  Ensemble { size, noises, strength, settings }
 }
-
-pub fn Ensemble.has_size(self, size: Int) -> Bool { @noises.all(noise => noise.size == size) }
 
 // Returns the remainder without its fastest oscillation, and moves on to the noise's next scale.
 pub fn Ensemble.slow_part(edit self, remainder: [F64], ripple_depth: F64) -> List<F64> {
-  require @has_size(remainder.size)
-  claim @has_size(remainder.size) and result.size == remainder.size
+  require remainder.size == @size
+  claim result.size == @size and @size == old @size
   claim never panics
   claim terminates
 
@@ -52,7 +56,7 @@ pub fn Ensemble.slow_part(edit self, remainder: [F64], ripple_depth: F64) -> Lis
   var average = List.filled(remainder.size, 0.0)
   for start in 0..pairs by batch_size {
     invariant average.size == remainder.size and @noises.size == pairs
-    invariant @has_size(remainder.size)
+    invariant every noise in @noises { noise.size == @size }
 
     batch = @noises[start..min(start + batch_size, pairs)]
     trials = parallel.map(batch, noise => sift_pair(remainder, noise, gain, ripple_depth, settings))
@@ -62,7 +66,7 @@ pub fn Ensemble.slow_part(edit self, remainder: [F64], ripple_depth: F64) -> Lis
 
     for k, trial in take trials {
       invariant average.size == remainder.size and @noises.size == pairs
-      invariant @has_size(remainder.size)
+      invariant every noise in @noises { noise.size == @size }
 
       for i, value in trial.slow { average[i] += value / F64(pairs) }
       @noises[start + k] = trial.noise_left

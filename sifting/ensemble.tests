@@ -58,19 +58,19 @@ test "the noise is white and normal, with a mean of 0 and a variance of 1" {
 test "once the noise has run out, sifting goes on without it" {
   series = plus(tone(120, 9.0), tone(120, each(17.0, 31.0)))
   settings = each(usual, loose)
-  var ensemble = Ensemble { noises: [List.filled(120, 1.0)], strength: 0.2, settings }
+  var ensemble = Ensemble { size: 120, noises: [List.filled(120, 1.0)], strength: 0.2, settings }
   expect ensemble.slow_part(series, 0.0) == sift.slow_part(series, 0.0, settings)
 }
 
 test "the noise is still added while any pair has some left" {
   series = plus(tone(120, 9.0), tone(120, 31.0))
   (spent, fresh) = (List.filled(120, 1.0), white_noise(120, 0, 0))
-  var alone = Ensemble { noises: [fresh], strength: 0.2, settings: usual }
+  var alone = Ensemble { size: 120, noises: [fresh], strength: 0.2, settings: usual }
   (noisy, plain) = (alone.slow_part(series, 0.0), sift.slow_part(series, 0.0, usual))
   expect distance(noisy, plain) > 0.01
 
   noises: List<List<F64>> = if each(true, false) { [spent, fresh] } else { [fresh, spent] }
-  var mixed = Ensemble { noises, strength: 0.2, settings: usual }
+  var mixed = Ensemble { size: 120, noises, strength: 0.2, settings: usual }
   average = plus(noisy, plain).map(value => value / 2.0)
   expect distance(mixed.slow_part(series, 0.0), average) < 1e-12
 }

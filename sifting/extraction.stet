@@ -43,13 +43,14 @@ pub fn extract(series: [F64], give_up_after: Int, slow_part: fn([F64], F64) -> L
   proof adding_back.at_the_start(series, remainder, ripple_depth)
 
   while envelopes.can_be_drawn(remainder) {
+    invariant remainder.size == series.size
     invariant adds_back(series, oscillations, remainder)
 
     // Nothing makes sifting converge. A remainder can even gain turning points, as after spikes.
     if oscillations.size >= give_up_after { fail :gave_up(oscillations.size) }
 
     var slow = slow_part(remainder, ripple_depth)
-    if slow.size != series.size { panic("a remainder is as long as its series") }
+    if slow.size != series.size { never }
     check_finite(slow)
     ripples.flatten(edit slow, ripple_depth)
 
