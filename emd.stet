@@ -8,7 +8,9 @@ must not panic
 
 import ./frequency/instantaneous
 import ./sifting/adding_back { adds_back }
-import ./sifting/definitions { is_finite_series, turning_points, zero_crossings }
+import ./sifting/definitions {
+  is_finite_series, is_first_not_finite, turning_points, zero_crossings,
+}
 import ./sifting/ensemble { Ensemble }
 import ./sifting/extraction
 import ./sifting/shape
@@ -66,6 +68,7 @@ pub fn decompose(series: [F64], options: Options = Options {}) -> Decomposition 
 
   claim if succeeds { has_finite_samples(result, series.size) }
   claim (fails :not_finite(_)) == series.any(value => not value.is_finite())
+  claim if fails :not_finite(index) { is_first_not_finite(series, index) }
   claim terminates
   claim never panics except ["deep recursion"]
 
@@ -94,6 +97,7 @@ pub fn decompose_with_noise(
 
   claim if succeeds { has_finite_samples(result, series.size) }
   claim (fails :not_finite(_)) == series.any(value => not value.is_finite())
+  claim if fails :not_finite(index) { is_first_not_finite(series, index) }
   claim terminates
   claim never panics except ["deep recursion"]
 
@@ -121,7 +125,7 @@ spec fn has_finite_samples(found: Decomposition, size: Int) -> Bool {
   is_finite_series(found.trend, size) and every each in found.oscillations {
     is_finite_series(each.values, size)
       and is_finite_series(each.amplitude, size)
-      and each.frequency.size == size
+      and is_finite_series(each.frequency, size)
   }
 }
 
@@ -139,20 +143,19 @@ fn describe(take parts: extraction.Parts, sample_rate: F64) -> Decomposition fai
   claim if succeeds { is_marked_rightly(result) } else { fails :overflow }
   claim if succeeds {
     every each in result.oscillations {
-      is_finite_series(each.amplitude, each.values.size) and each.frequency.size == each.values.size
+      is_finite_series(each.amplitude, each.values.size)
+        and is_finite_series(each.frequency, each.values.size)
     }
   }
 
   var oscillations = List<Oscillation>()
   for values in take parts.oscillations {
-    instantaneous.Measures { frequency, amplitude } = instantaneous.measure(values)
+    instantaneous.Measures { frequency: per_sample, amplitude } = instantaneous.measure(values)
+    frequency = per_sample.map(cycles => cycles * sample_rate)
+    extraction.check_finite(frequency)
     extraction.check_finite(amplitude)
-    oscillations.push(Oscillation {
-      is_clean: shape.is_clean(values),
-      values,
-      frequency: frequency.map(cycles => cycles * sample_rate),
-      amplitude,
-    })
+    is_clean = shape.is_clean(values)
+    oscillations.push(Oscillation { values, frequency, amplitude, is_clean })
   }
 
   Decomposition { oscillations, trend: parts.trend }

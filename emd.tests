@@ -167,6 +167,12 @@ test "an amplitude that doesn't fit a float is refused" {
   expect decompose([top, top, -top, -top, top, top, -top, -top, top, top]) fails :overflow
 }
 
+test "the largest and smallest sample rates give frequencies in range" {
+  series = List.filled_by(40, i => if i % 2 == 0 { 1.0 } else { -1.0 })
+  sample_rate = each(F64.max_value(), 5e-324)
+  expect checked(series, Options { sample_rate }).oscillations.size == 1
+}
+
 test "a series that needs too many oscillations is refused" {
   series = white_noise(200, 0)
   needed = checked(series).oscillations.size

@@ -2,6 +2,7 @@
 // transform trace a point that circles the origin, and those two are its speed and its radius.
 
 import math { tau }
+import ../sifting/definitions { is_finite_series }
 import ../sifting/ripples
 import ./continuation
 import ./hilbert
@@ -11,6 +12,11 @@ pub data Measures { frequency: List<F64>, amplitude: List<F64> }
 
 pub fn measure(values: [F64]) -> Measures {
   require values.size >= 2
+
+  // The prover can't follow `atan2`, or the sizes in a Fourier transform.
+  tested claim if is_finite_series(values, values.size) {
+    every cycles in result.frequency { 0.0 <= cycles <= 0.5 }
+  }
 
   // Scaling by a power of two is exact, and keeps products clear of overflow and underflow.
   (_, exponent) = ripples.magnitude(values).frexp()

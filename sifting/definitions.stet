@@ -43,4 +43,8 @@ pub spec fn is_finite_series(series: [F64], size: Int) -> Bool {
   series.size == size and every value in series { value.is_finite() }
 }
 
+pub spec fn is_first_not_finite(series: [F64], index: Int) -> Bool {
+  0 <= index < series.size and every i in 0..=index { series[i].is_finite() == (i < index) }
+}
+
 spec fn has_flipped(before: Bool?, after: Bool?) -> Bool { before is not none and before != after }

@@ -1,7 +1,7 @@
 // Takes oscillations off a series one after another, until only the trend is left.
 
 import ./adding_back { adds_back }
-import ./definitions { is_finite_series, turning_points }
+import ./definitions { is_finite_series, is_first_not_finite, turning_points }
 import ./envelopes
 import ./ripples
 
@@ -28,6 +28,7 @@ pub Problem is Shown {
 pub fn extract(series: [F64], give_up_after: Int, slow_part: fn([F64], F64) -> List<F64>) -> Parts
     fails Problem {
   claim (fails :not_finite(_)) == series.any(value => not value.is_finite())
+  claim if fails :not_finite(index) { is_first_not_finite(series, index) }
   claim if succeeds { adds_back(series, result.oscillations, result.trend) }
   claim if succeeds { turning_points(result.trend) < 3 }
   claim if succeeds { is_finite_series(result.trend, series.size) }

@@ -125,3 +125,17 @@ test "the rules hold with noise" (levels: List<Level>, seed: Int, percent: u8) {
   noise = Noise { pairs: 2, strength: (F64(percent) + 1.0) / 100.0, seed }
   _ = checked(levels.map(level => F64(level)), noise)
 }
+
+test "the rules hold with noise for any floats" (series: List<F64>, seed: Int) {
+  found = emd.decompose_with_noise(series, Noise { ..few, seed }) catch problem {
+    expect match problem {
+      :not_finite(index) => series.find_where(value => not value.is_finite()) == index
+      :overflow => series.any(value => value.abs() > 1e300)
+      :gave_up(_) => false
+    }
+
+    return
+  }
+
+  expect_rules_hold(series, found)
+}
