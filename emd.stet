@@ -9,7 +9,7 @@ must not panic
 import ./frequency/instantaneous
 import ./sifting/adding_back { adds_back }
 import ./sifting/definitions {
-  is_finite_series, is_first_not_finite, turning_points, zero_crossings,
+  is_all_trend, is_finite_series, is_first_not_finite, turning_points, zero_crossings,
 }
 import ./sifting/ensemble { Ensemble }
 import ./sifting/extraction
@@ -66,6 +66,7 @@ pub fn decompose(series: [F64], options: Options = Options {}) -> Decomposition 
     is_marked_rightly(result) and turning_points(result.trend) < 3
   }
 
+  claim if is_all_trend(series) { succeeds and result.oscillations.is_empty() }
   claim if succeeds { has_finite_samples(result, series.size) }
   claim (fails :not_finite(_)) == series.any(value => not value.is_finite())
   claim if fails :not_finite(index) { is_first_not_finite(series, index) }
@@ -95,6 +96,7 @@ pub fn decompose_with_noise(
     is_marked_rightly(result) and turning_points(result.trend) < 3
   }
 
+  claim if is_all_trend(series) { succeeds and result.oscillations.is_empty() }
   claim if succeeds { has_finite_samples(result, series.size) }
   claim (fails :not_finite(_)) == series.any(value => not value.is_finite())
   claim if fails :not_finite(index) { is_first_not_finite(series, index) }
@@ -141,6 +143,7 @@ fn describe(take parts: extraction.Parts, sample_rate: F64) -> Decomposition fai
   }
 
   claim if succeeds { is_marked_rightly(result) } else { fails :overflow }
+  claim if (old parts).oscillations.is_empty() { succeeds }
   claim if succeeds {
     every each in result.oscillations {
       is_finite_series(each.amplitude, each.values.size)

@@ -43,6 +43,10 @@ pub spec fn is_finite_series(series: [F64], size: Int) -> Bool {
   series.size == size and every value in series { value.is_finite() }
 }
 
+pub spec fn is_all_trend(series: [F64]) -> Bool {
+  is_finite_series(series, series.size) and turning_points(series) < 3
+}
+
 pub spec fn is_first_not_finite(series: [F64], index: Int) -> Bool {
   0 <= index < series.size and every i in 0..=index { series[i].is_finite() == (i < index) }
 }

@@ -1,7 +1,7 @@
 // Takes oscillations off a series one after another, until only the trend is left.
 
 import ./adding_back { adds_back }
-import ./definitions { is_finite_series, is_first_not_finite, turning_points }
+import ./definitions { is_all_trend, is_finite_series, is_first_not_finite, turning_points }
 import ./envelopes
 import ./ripples
 
@@ -31,6 +31,7 @@ pub fn extract(series: [F64], give_up_after: Int, slow_part: fn([F64], F64) -> L
   claim if fails :not_finite(index) { is_first_not_finite(series, index) }
   claim if succeeds { adds_back(series, result.oscillations, result.trend) }
   claim if succeeds { turning_points(result.trend) < 3 }
+  claim if is_all_trend(series) { succeeds and result.oscillations.is_empty() }
   claim if succeeds { is_finite_series(result.trend, series.size) }
   claim if succeeds {
     every values in result.oscillations { is_finite_series(values, series.size) }

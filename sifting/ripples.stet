@@ -2,7 +2,7 @@
 // turning points, and extraction would go on drawing envelopes through them.
 
 import ./adding_back { is_shallow }
-import ./definitions { is_finite_series }
+import ./definitions { is_finite_series, turning_points, was_rising }
 
 // Returns the largest absolute value, or 0 for an empty series.
 pub fn magnitude(series: [F64]) -> F64 {
@@ -33,16 +33,70 @@ pub fn flatten(edit series: [F64], depth: F64) {
     }
   }
 
+  claim if depth >= 0.0 and is_finite_series(old series, series.size) {
+    turning_points(series) <= turning_points(old series)
+  }
+
   var held = series.first() else return
   departure = series.first_where(value => (value - held).abs() > depth) else series[series.size - 1]
   var is_rising = departure >= held
-  spec is_all_finite = is_finite_series(series, series.size)
+  spec given = series
+  spec is_usable = depth >= 0.0 and is_finite_series(series, series.size)
 
-  for edit value in series {
-    invariant if is_all_finite { held.is_finite() }
+  for i, edit value in series {
+    invariant if is_usable { held.is_finite() }
+    invariant if is_usable { is_held_at(held, given[max(i - 1, 0)], is_rising, depth) }
+    invariant if is_usable and i > 0 { identical(held, series[i - 1]) }
+    invariant if is_usable {
+      every k in 1..i { steps_with(series[k - 1], series[k], given[k - 1], given[k]) }
+    }
 
+    proof subtracting_keeps_order(value, given[max(i - 1, 0)], held)
     retreat = if is_rising { -(value - held) } else { value - held }
     if retreat > depth { is_rising = not is_rising } else if retreat > 0.0 { value = held }
+    prove if is_usable { steps_with(held, value, given[max(i - 1, 0)], given[i]) }
     held = value
+  }
+
+  prove if is_usable { turning_points(series) <= turning_points(given) } by {
+    turns_no_more(series, given)
+  }
+}
+
+// The latest sample has turned back from the held level by no more than `depth`.
+spec fn is_held_at(held: F64, latest: F64, is_rising: Bool, depth: F64) -> Bool {
+  if is_rising {
+    latest <= held and -(latest - held) <= depth
+  } else {
+    latest >= held and latest - held <= depth
+  }
+}
+
+// A step of the flattened series is level, or goes the same way as that step of the given one.
+spec fn steps_with(from: F64, to: F64, given_from: F64, given_to: F64) -> Bool {
+  (not (to > from) or given_to > given_from) and (not (to < from) or given_to < given_from)
+}
+
+proof fn subtracting_keeps_order(a: F64, b: F64, level: F64) {
+  claim if a - level > b - level { a > b }
+  claim if a - level < b - level { a < b }
+  claim if a.is_finite() and level.is_finite() {
+    (a - level > 0.0) == (a > level) and (a - level < 0.0) == (a < level)
+  }
+}
+
+proof fn turns_no_more(flat: [F64], given: [F64]) {
+  require flat.size == given.size
+  require every k in 1..flat.size { steps_with(flat[k - 1], flat[k], given[k - 1], given[k]) }
+  claim turning_points(flat) <= turning_points(given)
+
+  // Where they last went different ways, `given` has already made the turn that `flat` may make.
+  claim if was_rising(flat) is not none {
+    was_rising(given) is not none
+      and (was_rising(flat) == was_rising(given) or turning_points(flat) < turning_points(given))
+  }
+
+  if flat.size > 0 {
+    turns_no_more(flat[..flat.size - 1], given[..given.size - 1])
   }
 }
