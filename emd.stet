@@ -15,6 +15,7 @@ import ./sifting/ensemble { Ensemble }
 import ./sifting/extraction
 import ./sifting/shape
 import ./sifting/sift
+import ./sifting/stopping { were_all_needed }
 
 pub type Problem = extraction.Problem
 
@@ -66,6 +67,10 @@ pub fn decompose(series: [F64], options: Options = Options {}) -> Decomposition 
     is_marked_rightly(result) and turning_points(result.trend) < 3
   }
 
+  claim if succeeds {
+    were_all_needed(series, values_of(result.oscillations), result.trend)
+  }
+
   claim if is_all_trend(series) { succeeds and result.oscillations.is_empty() }
   claim if succeeds { has_finite_samples(result, series.size) }
   claim (fails :not_finite(_)) == series.any(value => not value.is_finite())
@@ -94,6 +99,10 @@ pub fn decompose_with_noise(
 
   claim if succeeds {
     is_marked_rightly(result) and turning_points(result.trend) < 3
+  }
+
+  claim if succeeds {
+    were_all_needed(series, values_of(result.oscillations), result.trend)
   }
 
   claim if is_all_trend(series) { succeeds and result.oscillations.is_empty() }

@@ -1,5 +1,5 @@
-// What turning points and zero crossings are, for claims. Nothing here is shared with the code that
-// counts them.
+// What turning points, zero crossings and rounding are, for claims. Nothing here is shared with the
+// code that measures them.
 
 // Whether the latest step that wasn't level went up, or none if they were all level.
 pub spec fn was_rising(series: [F64]) -> Bool? {
@@ -37,6 +37,16 @@ pub spec fn zero_crossings(series: [F64]) -> Int {
   earlier = series[..series.size - 1]
   zero_crossings(earlier)
     + if has_flipped(was_positive(earlier), was_positive(series)) { 1 } else { 0 }
+}
+
+// The depth of a wiggle that's taken for rounding, as NOTES.md gives it.
+pub spec fn rounding_of(series: [F64]) -> F64 {
+  16.0 * F64.epsilon() * max(largest_size(series), F64.smallest_normal())
+}
+
+pub spec fn largest_size(series: [F64]) -> F64 {
+  last = series.last() else return 0.0
+  max(largest_size(series[..series.size - 1]), last.abs())
 }
 
 pub spec fn is_finite_series(series: [F64], size: Int) -> Bool {

@@ -4,6 +4,7 @@ import ./adding_back { adds_back }
 import ./definitions { is_all_trend, is_finite_series, is_first_not_finite, turning_points }
 import ./envelopes
 import ./ripples
+import ./stopping { were_all_needed }
 
 pub data Parts { oscillations: List<List<F64>>, trend: List<F64> }
 
@@ -31,6 +32,7 @@ pub fn extract(series: [F64], give_up_after: Int, slow_part: fn([F64], F64) -> L
   claim if fails :not_finite(index) { is_first_not_finite(series, index) }
   claim if succeeds { adds_back(series, result.oscillations, result.trend) }
   claim if succeeds { turning_points(result.trend) < 3 }
+  claim if succeeds { were_all_needed(series, result.oscillations, result.trend) }
   claim if is_all_trend(series) { succeeds and result.oscillations.is_empty() }
   claim if succeeds { is_finite_series(result.trend, series.size) }
   claim if succeeds {
@@ -47,6 +49,7 @@ pub fn extract(series: [F64], give_up_after: Int, slow_part: fn([F64], F64) -> L
   while envelopes.can_be_drawn(remainder) {
     invariant remainder.size == series.size
     invariant adds_back(series, oscillations, remainder)
+    invariant were_all_needed(series, oscillations, remainder)
 
     // Nothing makes sifting converge. A remainder can even gain turning points, as after spikes.
     if oscillations.size >= give_up_after { fail :gave_up(oscillations.size) }
@@ -60,6 +63,7 @@ pub fn extract(series: [F64], give_up_after: Int, slow_part: fn([F64], F64) -> L
     check_finite(fast)
     ripples.flatten(edit fast, ripple_depth)
     proof adding_back.after_extracting(series, oscillations, remainder, fast, slow, ripple_depth)
+    proof stopping.after_extracting(series, oscillations, remainder, fast, slow)
 
     oscillations.push(fast)
     remainder = slow

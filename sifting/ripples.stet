@@ -2,7 +2,7 @@
 // turning points, and extraction would go on drawing envelopes through them.
 
 import ./adding_back { is_shallow }
-import ./definitions { is_finite_series, turning_points, was_rising }
+import ./definitions { is_finite_series, largest_size, rounding_of, turning_points, was_rising }
 
 // Returns the largest absolute value, or 0 for an empty series.
 pub fn magnitude(series: [F64]) -> F64 {
@@ -11,8 +11,15 @@ pub fn magnitude(series: [F64]) -> F64 {
       and (result == 0.0 or any value in series { value.abs() == result })
   }
 
+  claim identical(result, largest_size(series))
+
   var largest = 0.0
-  for value in series { largest = max(largest, value.abs()) }
+  for i, value in series {
+    invariant identical(largest, largest_size(series[..i]))
+
+    largest = max(largest, value.abs())
+  }
+
   largest
 }
 
@@ -20,6 +27,7 @@ pub fn magnitude(series: [F64]) -> F64 {
 // the spacing of floats at the largest sample.
 pub fn rounding_depth(series: [F64]) -> F64 {
   claim if is_finite_series(series, series.size) { result >= 0.0 and is_shallow(result, series) }
+  claim identical(result, rounding_of(series))
 
   // Below the smallest normal float, the spacing stops shrinking.
   16.0 * F64.epsilon() * max(magnitude(series), F64.smallest_normal())
