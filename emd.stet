@@ -58,7 +58,8 @@ pub data Oscillation {
 pub data Decomposition { oscillations: List<Oscillation>, trend: List<F64> }
 
 // Separates evenly spaced samples into oscillations and a trend, which add back to them.
-pub fn decompose(series: [F64], options: Options = Options {}) -> Decomposition fails Problem {
+pub fn decompose(series: [F64], options: Options = Options {}) -> Decomposition fails Problem
+    uses nothing {
   claim if succeeds {
     adds_back(series, values_of(result.oscillations), result.trend)
   }
@@ -75,6 +76,8 @@ pub fn decompose(series: [F64], options: Options = Options {}) -> Decomposition 
   claim if succeeds { has_finite_samples(result, series.size) }
   claim (fails :not_finite(_)) == series.any(value => not value.is_finite())
   claim if fails :not_finite(index) { is_first_not_finite(series, index) }
+  claim if fails :gave_up(count) { count == options.give_up_after }
+  claim if succeeds { result.oscillations.size <= options.give_up_after }
   claim terminates
   claim never panics except ["deep recursion"]
 
@@ -92,7 +95,7 @@ pub fn decompose_with_noise(
   series: [F64],
   noise: Noise = Noise {},
   options: Options = Options {},
-) -> Decomposition fails Problem {
+) -> Decomposition fails Problem uses nothing {
   claim if succeeds {
     adds_back(series, values_of(result.oscillations), result.trend)
   }
@@ -109,6 +112,8 @@ pub fn decompose_with_noise(
   claim if succeeds { has_finite_samples(result, series.size) }
   claim (fails :not_finite(_)) == series.any(value => not value.is_finite())
   claim if fails :not_finite(index) { is_first_not_finite(series, index) }
+  claim if fails :gave_up(count) { count == options.give_up_after }
+  claim if succeeds { result.oscillations.size <= options.give_up_after }
   claim terminates
   claim never panics except ["deep recursion"]
 

@@ -28,6 +28,9 @@ pub Problem is Shown {
 // remainder. Whatever it proposes, the oscillation is the difference, so the parts add back.
 pub fn extract(series: [F64], give_up_after: Int, slow_part: fn([F64], F64) -> List<F64>) -> Parts
     fails Problem {
+  require give_up_after >= 0
+  claim if fails :gave_up(count) { count == give_up_after }
+  claim if succeeds { result.oscillations.size <= give_up_after }
   claim (fails :not_finite(_)) == series.any(value => not value.is_finite())
   claim if fails :not_finite(index) { is_first_not_finite(series, index) }
   claim if succeeds { adds_back(series, result.oscillations, result.trend) }
