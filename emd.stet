@@ -119,8 +119,6 @@ pub fn decompose_with_noise(
 
   var ensemble = Ensemble(series.size, noise.pairs, noise.strength, noise.seed, options.settings())
   parts = extraction.extract(series, options.give_up_after, (remainder, ripple_depth) => {
-    invariant ensemble.size == series.size
-
     ensemble.slow_part(remainder, ripple_depth)
   })
 

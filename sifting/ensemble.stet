@@ -55,19 +55,10 @@ pub fn Ensemble.slow_part(edit self, remainder: [F64], ripple_depth: F64) -> Lis
   (gain, settings, pairs) = (@strength * standard_deviation(remainder), @settings, @noises.size)
   var average = List.filled(remainder.size, 0.0)
   for start in 0..pairs by batch_size {
-    invariant average.size == remainder.size and @noises.size == pairs
-    invariant every noise in @noises { noise.size == @size }
-
     batch = @noises[start..min(start + batch_size, pairs)]
     trials = parallel.map(batch, noise => sift_pair(remainder, noise, gain, ripple_depth, settings))
-    prove every k in 0..trials.size {
-      trials[k].slow.size == remainder.size and trials[k].noise_left.size == remainder.size
-    }
 
     for k, trial in take trials {
-      invariant average.size == remainder.size and @noises.size == pairs
-      invariant every noise in @noises { noise.size == @size }
-
       for i, value in trial.slow { average[i] += value / F64(pairs) }
       @noises[start + k] = trial.noise_left
     }

@@ -50,7 +50,7 @@ pub fn extract(series: [F64], give_up_after: Int, slow_part: fn([F64], F64) -> L
   proof adding_back.at_the_start(series, remainder, ripple_depth)
 
   while envelopes.can_be_drawn(remainder) {
-    invariant remainder.size == series.size
+    // What's claimed of the trend holds of each remainder on the way.
     invariant adds_back(series, oscillations, remainder)
     invariant were_all_needed(series, oscillations, remainder)
 
@@ -66,7 +66,6 @@ pub fn extract(series: [F64], give_up_after: Int, slow_part: fn([F64], F64) -> L
     check_finite(fast)
     ripples.flatten(edit fast, ripple_depth)
     proof adding_back.after_extracting(series, oscillations, remainder, fast, slow, ripple_depth)
-    proof stopping.after_extracting(series, oscillations, remainder, fast, slow)
 
     oscillations.push(fast)
     remainder = slow

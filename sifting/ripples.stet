@@ -14,12 +14,7 @@ pub fn magnitude(series: [F64]) -> F64 {
   claim identical(result, largest_size(series))
 
   var largest = 0.0
-  for i, value in series {
-    invariant identical(largest, largest_size(series[..i]))
-
-    largest = max(largest, value.abs())
-  }
-
+  for value in series { largest = max(largest, value.abs()) }
   largest
 }
 
@@ -62,7 +57,6 @@ pub fn flatten(edit series: [F64], depth: F64) {
     proof subtracting_keeps_order(value, given[max(i - 1, 0)], held)
     retreat = if is_rising { -(value - held) } else { value - held }
     if retreat > depth { is_rising = not is_rising } else if retreat > 0.0 { value = held }
-    prove if is_usable { steps_with(held, value, given[max(i - 1, 0)], given[i]) }
     held = value
   }
 

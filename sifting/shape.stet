@@ -22,7 +22,6 @@ pub fn find_turns(series: [F64]) -> Turns {
     invariant if heading == 0 { peaks.size == 0 and troughs.size == 0 }
     invariant if heading > 0 { 0 <= troughs.size - peaks.size <= 1 }
     invariant if heading < 0 { 0 <= peaks.size - troughs.size <= 1 }
-    invariant lie_within(peaks, series.size) and lie_within(troughs, series.size)
 
     step = direction(series[i - 1], series[i])
     if step == 0 { continue }

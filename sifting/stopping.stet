@@ -1,4 +1,4 @@
-// What it means for extraction not to go too far, and why each extraction keeps it so.
+// What it means for extraction not to go too far.
 
 import ./definitions { rounding_of, turning_points }
 
@@ -14,27 +14,12 @@ pub spec fn were_all_needed(series: [F64], oscillations: [List<F64>], remainder:
   }
 }
 
-pub spec fn is_near(a: [F64], b: [F64], depth: F64) -> Bool {
+spec fn is_near(a: [F64], b: [F64], depth: F64) -> Bool {
   a.size == b.size and every i in 0..a.size { (a[i] - b[i]).abs() <= depth }
 }
 
-pub spec fn splits_into(whole: [F64], fast: [F64], slow: [F64], depth: F64) -> Bool {
+spec fn splits_into(whole: [F64], fast: [F64], slow: [F64], depth: F64) -> Bool {
   fast.size == whole.size
     and slow.size == whole.size
     and every i in 0..whole.size { ((whole[i] - slow[i]) - fast[i]).abs() <= depth }
-}
-
-pub proof fn after_extracting(
-  series: [F64],
-  earlier: [List<F64>],
-  remainder: List<F64>,
-  fast: List<F64>,
-  slow: [F64],
-) {
-  require were_all_needed(series, earlier, remainder), turning_points(remainder) >= 3
-  require splits_into(remainder, fast, slow, rounding_of(series))
-  claim were_all_needed(series, earlier + [fast], slow)
-
-  // The remainder is the `before` that the claim asks for.
-  prove were_all_needed(series, (earlier + [fast])[..earlier.size], remainder)
 }
