@@ -4,6 +4,7 @@
 - **How few turning points are too few for envelopes?** SPEC.md doesn't say. We take fewer than three, since one peak and one trough can only give two level lines. So a single cycle stays in the trend.
 - **What if sifting never gives a clean oscillation?** SPEC.md says to repeat until it does, but nothing makes that end. We stop after a number of sifts that the caller can change, and return the oscillation without the clean mark if it hasn't earned it.
 - **What if the remainder never runs out of turning points?** Nothing in the method rules that out, though no series is known to do it. We refuse the series after 100 oscillations, which the caller can change, and never return a trend that still oscillates.
+- **With noise, does a rhythm have to come out in just one oscillation?** Rule 4 reads that way, but the method often shares one between two neighbors, even a steady tone. Each then has the rhythm's frequency and part of its amplitude. We return both, and don't merge them.
 
 ## Rules that must always hold
 1. The oscillations and the trend add back to my series within rounding, with or without noise.

@@ -49,7 +49,7 @@ demo/main.stet is a longer example. The samples have to be evenly spaced. Both c
 | `strength` | 0.2 | The noise's standard deviation, as a fraction of that of what's being sifted |
 | `seed` | 0 | The same seed gives the same answer |
 
-Every setting but the seed has to be finite and above zero, and one that isn't is a panic. Test a number from outside your program with `emd.Positive.of(x)` or `emd.Count.of(n)`.
+Every setting but the seed has to be finite and above zero, and building an `Options` or a `Noise` with one that isn't is a panic. Test a number from outside your program with `emd.Positive.of(x)` or `emd.Count.of(n)`.
 
 A call fails with an `emd.Problem`: `:not_finite(index)` for a NaN or an infinity, `:overflow` if a result is too large for an F64, or `:gave_up(count)`.
 
@@ -60,17 +60,29 @@ A call fails with an `emd.Problem`: `:not_finite(index)` for a NaN or an infinit
 - **Time and memory.** A million samples of white noise took 8 s and 600 MB. With the default noise, 100,000 took 16 s on four cores, and 150 MB.
 
 ## What's proved
-For both calls, whenever they return a result:
+All of this is for both calls. Rounding here means 16 × 2^-52 of the largest sample, or of the smallest normal float if that's larger.
+
+**Every call ends, and none panics,** for any series and any valid settings. That doesn't limit its time, or cover running out of memory, as a huge `pairs` can. Neither call can reach a clock, a file or the system's random numbers.
+
+Whenever a call returns a result:
 - **The parts add back.** Subtracting the oscillations from a sample leaves the trend, within 2e-14 × T for each part. T is any number from 1e-30 to 1e50 that bounds the series, the oscillations and the differences on the way. This covers up to a million oscillations.
 - An oscillation is marked clean exactly when its counts of turning points and zero crossings differ by at most one.
-- The trend has fewer than three turning points.
-- Every list has an item for each sample. Values, amplitudes and the trend are finite, which is checked on every call.
+- **Extraction stops neither early nor late.** The trend has fewer than three turning points, and each oscillation came from a remainder that had at least three. The first remainder is the series, and each later one is the one before minus its oscillation, within rounding at each step.
+- There are at most `give_up_after` oscillations.
+- Every list has an item for each sample. Values, frequencies, amplitudes and the trend are finite. That's checked on every call, which fails with `:overflow` otherwise.
 
-A call fails with `:not_finite` exactly when a sample is a NaN or an infinity. `decompose` never loops forever.
+About refusals:
+- A call fails with `:not_finite` exactly when a sample is a NaN or an infinity, and it names the first.
+- A finite series with fewer than three turning points is never refused, and gets no oscillations.
+- `:gave_up` holds the caller's `give_up_after`.
+
+The proofs assume the claims of Stet's own libraries. They say nothing about which oscillation sifting finds, or what its frequency and amplitude are.
 
 ## What's only tested
-- That a finite series gets a result, and not a panic, `:gave_up` or a needless `:overflow`, and that `decompose_with_noise` ends.
-- That known rhythms come out separately and from fast to slow, with the right frequencies and amplitudes, and that frequencies stay in their range.
-- That sifting makes oscillations clean, and that nothing is extracted from a series with too few turning points.
+- That a finite series with three or more turning points gets a result, and not a needless `:gave_up` or `:overflow`.
+- That known rhythms come out separately and from fast to slow, with the right frequencies and amplitudes, with and without noise. Where two neighbors share a rhythm, the test adds their amplitudes.
+- That frequencies stay in their range, and that a phase that runs backward counts as its speed.
+- That sifting makes oscillations clean, and that no wiggle as shallow as rounding is left in any part.
+- That the defaults are those above, and that `sample_rate`, `tolerance`, `max_sifts` and the noise's settings do what the tables say.
 - That the parts add back within 5e-15 of the largest sample for each part, from the smallest floats to the largest.
-- That a seed repeats its answer.
+- That a seed repeats its answer, also on real threads.
