@@ -19,5 +19,6 @@
 - A zero crossing is a change of sign between samples that aren't zero. Touching zero and going back isn't one.
 - A wiggle no deeper than 16 × 2^-52 of the largest sample is taken for rounding. It's flattened, and never becomes an oscillation. Below the smallest normal float, that depth stays at 16 of the smallest steps.
 - Every oscillation is sifted at least once, even if the remainder is already clean. So a faint slow rhythm is still separated from a strong fast one.
+- What sifting leaves stays within the range of what it sifted, give or take an eighth of that range. In a silence, a swing is cut off level there.
 - Where an oscillation's phase briefly runs backward, the frequency is the speed at which it does, and isn't negative.
 - `:not_finite` names the first bad sample.

@@ -55,7 +55,7 @@ A call fails with an `emd.Problem`: `:not_finite(index)` for a NaN or an infinit
 
 ## What to expect
 - **Use noise when a rhythm comes and goes.** Without it, the first oscillation holds the fast rhythm where there is one, and a slower rhythm elsewhere. With it, the parts still add back, but about half aren't clean, the first few may hold only leftover noise, and one rhythm may be shared between two neighbors. The method is the improved complete ensemble of Colominas, Schlotthauer and Torres (2014).
-- **Trust the middle most.** Envelopes and frequencies are extrapolated near the ends, which affects a cycle or two. Across a long silence there's nothing to draw envelopes through, and oscillations can swing to several times the signal's size and cancel each other.
+- **Trust the middle most.** Envelopes and frequencies are extrapolated near the ends, which affects a cycle or two. Across a long silence there's nothing to draw envelopes through, and oscillations can swing to two or three times the series' range and cancel each other. Noise prevents most of that.
 - **Look at the amplitude too.** What sifting misses comes out as faint extra oscillations, above all with few samples to a cycle. A frequency means little where its amplitude is near zero. Rhythms less than about an octave apart come out as one that beats.
 - **Time and memory.** A million samples of white noise took 8 s and 600 MB. With the default noise, 100,000 took 16 s on four cores, and 150 MB.
 
@@ -81,6 +81,7 @@ The proofs assume the claims of Stet's own libraries. They say nothing about whi
 ## What's only tested
 - That a finite series with three or more turning points gets a result, and not a needless `:gave_up` or `:overflow`.
 - That known rhythms come out separately and from fast to slow, with the right frequencies and amplitudes, with and without noise. Where two neighbors share a rhythm, the test adds their amplitudes.
+- That across a silence, no oscillation swings beyond three times the series' range.
 - That frequencies stay in their range, and that a phase that runs backward counts as its speed.
 - That sifting makes oscillations clean, and that no wiggle as shallow as rounding is left in any part.
 - That the defaults are those above, and that `sample_rate`, `tolerance`, `max_sifts` and the noise's settings do what the tables say.

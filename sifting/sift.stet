@@ -27,6 +27,7 @@ pub fn slow_part(series: [F64], ripple_depth: F64, settings: Settings) -> List<F
 fn sum_of_midlines(series: [F64], ripple_depth: F64, settings: Settings) -> List<F64> {
   claim result.size == series.size
 
+  (lowest, highest) = slow_limits(series)
   var slow = List.filled(series.size, 0.0), fast = copy series, is_centered = false
   for sifts_done in 0..settings.max_sifts {
     turns = shape.find_turns(fast)
@@ -47,7 +48,7 @@ fn sum_of_midlines(series: [F64], ripple_depth: F64, settings: Settings) -> List
     }
 
     for i in 0..series.size {
-      slow[i] += drift[i]
+      slow[i] = (slow[i] + drift[i]).clamp(lowest, highest)
       fast[i] = series[i] - slow[i]
     }
 
@@ -55,6 +56,16 @@ fn sum_of_midlines(series: [F64], ripple_depth: F64, settings: Settings) -> List
   }
 
   slow
+}
+
+// Where a series doesn't turn for a long time, nothing holds the envelopes, and a swing there can
+// grow with every sift. So the slow part has to stay near the series' range. It needs some room
+// beyond it: a trend can end outside it, and cutting off every small overshoot would make new
+// turning points as fast as extraction removes them.
+fn slow_limits(series: [F64]) -> (F64, F64) {
+  (low, high) = (series.min() else 0.0, series.max() else 0.0)
+  room = (high - low) / 8.0
+  (low - room, high + room)
 }
 
 // A long series nearly always has a riding wave somewhere, and each sift of all of it makes a few

@@ -17,6 +17,13 @@ test "a faint slow tone is left too" {
   expect distance(slow_part(plus(tone(1000, 20.0), slow), 0.0, usual), slow, margin: 60) < 1e-6
 }
 
+test "a slope is left whole, even where it ends outside the series' range" {
+  slope = List.filled_by(12, i => 1.5 * F64(i))
+  series = plus(slope, List.filled_by(12, i => if i % 2 == 0 { 1.0 } else { -1.0 }))
+  expect series.all(value => slope[0] < value < slope[11])
+  expect distance(slow_part(series, 0.0, usual), slope) < 1e-12
+}
+
 test "one sift leaves the average of the envelopes" {
   series = white_noise(100, 1)
   once = slow_part(series, 0.0, Settings { ..usual, max_sifts: 1 })
