@@ -39,6 +39,13 @@ test "two changing rhythms each get their own frequency and amplitude" {
   expect distance(slow.amplitude, times.map(t => 1.0 + t / 4.0), margin: 500) < 0.05
 }
 
+test "a last sample that's a little off doesn't change the amplitude cycles earlier" {
+  var series = tone(4000, 1000.0)
+  series[3999] += 0.2
+  amplitude = checked(series).oscillations[0].amplitude
+  expect distance(amplitude[..2000], List.filled(2000, 1.0)) < 0.05
+}
+
 test "a tone on a level gives one oscillation, and none made of rounding" {
   level = each(0.0, 0.1, -7.3, 1e6)
   found = checked(tone(1000, 40.0).map(value => value + level))
