@@ -39,8 +39,11 @@ pub fn expect_rules_hold(series: [F64], found: Decomposition, sample_rate: F64 =
 
     expect oscillation.frequency.size == series.size and oscillation.amplitude.size == series.size
     expect oscillation.frequency.all(frequency => 0.0 <= frequency <= sample_rate / 2.0)
+
+    // Even beside a sharp edge, a Hilbert transform grows only with the logarithm of the length.
+    highest = (values.map(value => value.abs()).max() else 0.0) * (4.0 + F64(values.size).ln())
     for i, amplitude in oscillation.amplitude {
-      expect amplitude.is_finite() and amplitude >= values[i].abs()
+      expect amplitude.is_finite() and values[i].abs() <= amplitude <= highest
     }
   }
 
