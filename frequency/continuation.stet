@@ -2,6 +2,7 @@
 // every frequency, which would spoil several cycles at each end.
 
 import math { pi }
+import ../sifting/ripples
 
 // Returns samples that could follow the oscillation: a sine wave that starts with its last value
 // and slope, at the pace of its last cycle, and fades to nothing. The squares of the values have to
@@ -14,7 +15,9 @@ pub fn after(values: [F64]) -> List<F64> {
   pull = restoring_pull(recent)
   size = min(4 * recent.size, values.size) + 16
 
-  var value = values[values.size - 1], slope = value - values[values.size - 2], tail = List<F64>()
+  var value = values[values.size - 1], tail = List<F64>()
+  largest = ripples.magnitude(values.last_items(size))
+  var slope = limit_slope(value - values[values.size - 2], value, pull, largest)
   for i in 0..size {
     slope -= pull * value
     value += slope
@@ -22,6 +25,15 @@ pub fn after(values: [F64]) -> List<F64> {
   }
 
   tail
+}
+
+// A slow wave that starts on a steep step, such as a glitch or an edge, would swing far beyond the
+// oscillation. The wave is a cosine of the size of `value`, plus a sine whose size depends on the
+// slope. This keeps that sine near the size of the `largest` sample, which may have missed a peak.
+fn limit_slope(slope: F64, value: F64, pull: F64, largest: F64) -> F64 {
+  cosine_slope = value * pull / 2.0
+  steepest_sine = 1.25 * largest * (pull * (1.0 - pull / 4.0)).sqrt()
+  slope.clamp(cosine_slope - steepest_sine, cosine_slope + steepest_sine)
 }
 
 // Returns the samples from the third zero crossing before the end, or all if there aren't three.
