@@ -83,6 +83,15 @@ test "scattered spikes split into clean oscillations" {
   expect checked(spikes).oscillations.all(oscillation => oscillation.is_clean)
 }
 
+fn ring_down(size: Size, period: F64, decay_time: F64) -> List<F64> {
+  ringing = tone(size, period)
+  List.filled_by(size, i => (-F64(i) / decay_time).exp() * ringing[i])
+}
+
+test "a tone that dies away to nothing comes out clean" {
+  expect checked(ring_down(500, 18.0, 15.0)).oscillations[0].is_clean
+}
+
 test "an oscillation that runs out of sifts isn't marked clean" {
   expect not checked(white_noise(1000, 0), Options { max_sifts: 1 }).oscillations[0].is_clean
 }
