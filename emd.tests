@@ -92,6 +92,16 @@ test "a tone that dies away to nothing comes out clean" {
   expect checked(ring_down(500, 18.0, 15.0)).oscillations[0].is_clean
 }
 
+test "every oscillation comes out clean, whatever size of wiggle meets rounding" {
+  seed = each(0..30)
+  noise = white_noise(100, seed)
+  faint = noise.map(value => 1.0 + F64(10 + 3 * seed) * F64.epsilon() * value)
+  fading = List.filled_by(100, i => noise[i].ldexp(-i))
+  for series in [faint, fading, ring_down(500, F64(5 + seed), 15.0)] {
+    expect checked(series).oscillations.all(oscillation => oscillation.is_clean)
+  }
+}
+
 test "an oscillation that runs out of sifts isn't marked clean" {
   expect not checked(white_noise(1000, 0), Options { max_sifts: 1 }).oscillations[0].is_clean
 }
