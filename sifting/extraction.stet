@@ -60,12 +60,16 @@ pub fn extract(series: [F64], give_up_after: Int, slow_part: fn([F64], F64) -> L
     var slow = slow_part(remainder, ripple_depth)
     if slow.size != series.size { never }
     check_finite(slow)
-    ripples.flatten(edit slow, ripple_depth)
+    spec proposed = slow
 
+    // This has to be the very oscillation that sifting found clean, so `slow` is flattened later.
     var fast = List.filled_by(series.size, i => remainder[i] - slow[i])
     check_finite(fast)
     ripples.flatten(edit fast, ripple_depth)
-    proof adding_back.after_extracting(series, oscillations, remainder, fast, slow, ripple_depth)
+    ripples.flatten(edit slow, ripple_depth)
+    proof adding_back.after_extracting(
+      series, oscillations, remainder, proposed, fast, slow, ripple_depth,
+    )
 
     oscillations.push(fast)
     remainder = slow
