@@ -171,8 +171,6 @@ proof fn depths_add(error: F64, of_fast: F64, of_slow: F64, top: F64) {
   require of_fast.abs() <= 4e-15 * top, of_slow.abs() <= 4e-15 * top
   require (error - of_fast - of_slow).abs() <= 5e-15 * top
   claim error.abs() <= 1.35e-14 * top
-
-  prove (error - of_fast).abs() <= 9.2e-15 * top
 }
 
 proof fn errors_add(left: F64, rest: F64, slow: F64, fast: F64, top: F64) {
