@@ -83,6 +83,16 @@ test "scattered spikes split into clean oscillations" {
   expect checked(spikes).oscillations.all(oscillation => oscillation.is_clean)
 }
 
+// Between spikes this far apart, the slow part often reaches its limits.
+test "rare spikes split into clean oscillations" {
+  var rng = random.new(each(0..100)), spikes = List<F64>()
+  for _ in 0..1000 {
+    spikes.push(if rng.chance(0.005) { rng.normal() } else { 0.0 })
+  }
+
+  expect checked(spikes).oscillations.all(oscillation => oscillation.is_clean)
+}
+
 fn ring_down(size: Size, period: F64, decay_time: F64) -> List<F64> {
   ringing = tone(size, period)
   List.filled_by(size, i => (-F64(i) / decay_time).exp() * ringing[i])
