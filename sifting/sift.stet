@@ -27,7 +27,7 @@ pub fn slow_part(series: [F64], ripple_depth: F64, settings: Settings) -> List<F
 fn sum_of_midlines(series: [F64], ripple_depth: F64, settings: Settings) -> List<F64> {
   claim result.size == series.size
 
-  (lowest, highest) = slow_limits(series)
+  limits = slow_limits(series)
   var slow = List.filled(series.size, 0.0), fast = copy series, is_centered = false
   for sifts_done in 0..settings.max_sifts {
     turns = shape.find_turns(fast)
@@ -39,16 +39,18 @@ fn sum_of_midlines(series: [F64], ripple_depth: F64, settings: Settings) -> List
     var drift = List<F64>()
     if not is_centered {
       drift = envelopes.midline(fast, turns, :smooth)
+      cut_off(edit drift, slow, limits)
       is_centered = sifts_done > 0 and total_size(drift) <= settings.tolerance * total_size(fast)
     }
 
     if is_centered {
       if shape.is_clean(fast) { break }
       drift = midline_near_riding_waves(fast, turns)
+      cut_off(edit drift, slow, limits)
     }
 
     for i in 0..series.size {
-      slow[i] = (slow[i] + drift[i]).clamp(lowest, highest)
+      slow[i] += drift[i]
       fast[i] = series[i] - slow[i]
     }
 
@@ -66,6 +68,15 @@ fn slow_limits(series: [F64]) -> (F64, F64) {
   (low, high) = (series.min() else 0.0, series.max() else 0.0)
   room = (high - low) / 8.0
   (low - room, high + room)
+}
+
+// Drops any drift that would take the slow part beyond its limits. No sift could remove that drift,
+// so it mustn't count against the tolerance.
+fn cut_off(edit drift: [F64], slow: [F64], limits: (F64, F64)) {
+  require drift.size == slow.size
+
+  (lowest, highest) = limits
+  for i, edit step in drift { step = step.clamp(lowest - slow[i], highest - slow[i]) }
 }
 
 // A long series nearly always has a riding wave somewhere, and each sift of all of it makes a few
