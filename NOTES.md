@@ -5,6 +5,11 @@
 - **What if sifting never gives a clean oscillation?** SPEC.md says to repeat until it does, but nothing makes that end. We stop after a number of sifts that the caller can change, and return the oscillation without the clean mark if it hasn't earned it.
 - **What if the remainder never runs out of turning points?** Nothing in the method rules that out, though no series is known to do it. We refuse the series after 100 oscillations, which the caller can change, and never return a trend that still oscillates.
 - **With noise, does a rhythm have to come out in just one oscillation?** Rule 4 reads that way, but the method often shares one between two neighbors, even a steady tone. Each then has the rhythm's frequency and part of its amplitude. We return both, and don't merge them.
+- **Should the noise ignore the drift?** Its strength is a fraction of the whole remainder's spread, as in the published method. A tone of amplitude 1 on a drift of 500 then comes out at 0.36, though without noise it's exact. We could measure the spread without the trend.
+- **Should a phase that runs backward count as a negative frequency?** We count its speed, so a staircase averages too high: by 44% for a tone of 200 levels and 5,000 samples to a cycle. A signed frequency would average out, but leave its stated range.
+- **Should rounding be judged near each sample?** We judge it by the largest sample of all. So one marker of 1e37 for a missing value flattens a whole tone of amplitude 1, with no refusal. We could refuse such a series, or judge locally.
+- **Should a silence come out silent?** Without noise, oscillations can swing there to two or three times the series' range, and cancel each other. Keeping them at zero would need a rule for what counts as a silence.
+- **How far does rule 4 reach?** Envelopes go through the samples at turning points. So a rhythm that's too faint to make any isn't separated, and one with few samples to a cycle sheds a false slower one. Finding turns in the slope, or between samples, would help, but SPEC.md's method does neither.
 
 ## Rules that must always hold
 1. The oscillations and the trend add back to my series within rounding, with or without noise.

@@ -54,9 +54,11 @@ Every setting but the seed has to be finite and above zero, and building an `Opt
 A call fails with an `emd.Problem`: `:not_finite(index)` for a NaN or an infinity, `:overflow` if a result is too large for an F64, or `:gave_up(count)`.
 
 ## What to expect
-- **Use noise when a rhythm comes and goes.** Without it, the first oscillation holds the fast rhythm where there is one, and a slower rhythm elsewhere. With it, the parts still add back, but about half aren't clean, the first few may hold only leftover noise, and one rhythm may be shared between two neighbors. The method is the improved complete ensemble of Colominas, Schlotthauer and Torres (2014).
-- **Trust the middle most.** Envelopes and frequencies are extrapolated near the ends, which affects a cycle or two. Across a long silence there's nothing to draw envelopes through, and oscillations can swing to two or three times the series' range and cancel each other. Noise prevents most of that.
-- **Look at the amplitude too.** What sifting misses comes out as faint extra oscillations, above all with few samples to a cycle. A frequency means little where its amplitude is near zero. Rhythms less than about an octave apart come out as one that beats.
+- **Use noise when a rhythm comes and goes.** Without it, the first oscillation holds the fast rhythm where there is one, and a slower rhythm elsewhere. With it, the parts still add back, but about half aren't clean, the first few may hold only leftover noise, and one rhythm may be shared between two neighbors. The noise grows with the whole series, drift included, so remove a large drift first or lower `strength`. The method is the improved complete ensemble of Colominas, Schlotthauer and Torres (2014).
+- **Trust the middle most.** Envelopes and frequencies are extrapolated near the ends, which affects a cycle or two, and less beyond. Across a long silence there's nothing to draw envelopes through, and oscillations can swing to two or three times the series' range and cancel each other. Noise prevents most of that.
+- **Look at the amplitude too.** What sifting misses comes out as extra oscillations. They reach 5% of a tone at about 7 samples to a cycle, and a third of it at 2.5. A frequency means little where its amplitude is near zero.
+- **Not every rhythm can be separated.** Rhythms less than about an octave apart come out as one that beats. A rhythm that's too faint to make turning points stays inside the slower one.
+- **Clean up the samples first.** A huge marker for a missing value, such as 1e36, makes the rest count as rounding, and it's lost. If coarse rounding leaves a slow rhythm as a staircase, its frequency jitters and averages too high, so keep fewer samples.
 - **Time and memory.** A million samples of white noise took 8 s and 600 MB. With the default noise, 100,000 took 16 s on four cores, and 150 MB.
 
 ## What's proved
@@ -67,7 +69,7 @@ All of this is for both calls. Rounding here means 16 × 2^-52 of the largest sa
 Whenever a call returns a result:
 - **The parts add back.** Subtracting the oscillations from a sample leaves the trend, within 2e-14 × T for each part. T is any number from 1e-30 to 1e50 that bounds the series, the oscillations and the differences on the way. This covers up to a million oscillations.
 - An oscillation is marked clean exactly when its counts of turning points and zero crossings differ by at most one.
-- **Extraction stops neither early nor late.** The trend has fewer than three turning points, and each oscillation came from a remainder that had at least three. The first remainder is the series, and each later one is the one before minus its oscillation, within twice the rounding at each step.
+- **Extraction stops neither early nor late.** The trend has fewer than three turning points, and each oscillation came from a remainder that had at least three. The first remainder is the series, and each later one is the one before minus its oscillation, within twice the rounding at each step. So the proof would allow an extra oscillation made only of rounding, which is left to the tests.
 - There are at most `give_up_after` oscillations.
 - Every list has an item for each sample. Values, frequencies, amplitudes and the trend are finite. That's checked on every call, which fails with `:overflow` otherwise.
 
@@ -82,8 +84,9 @@ The proofs assume the claims of Stet's own libraries. They say nothing about whi
 - That a finite series with three or more turning points gets a result, and not a needless `:gave_up` or `:overflow`.
 - That known rhythms come out separately and from fast to slow, with the right frequencies and amplitudes, with and without noise. Where two neighbors share a rhythm, the test adds their amplitudes.
 - That across a silence, no oscillation swings beyond three times the series' range.
+- That a glitch or an edge at the end of a series doesn't make amplitudes run away.
 - That frequencies stay in their range, and that a phase that runs backward counts as its speed.
-- That sifting makes oscillations clean, and that no wiggle as shallow as rounding is left in any part.
+- That sifting without noise makes oscillations clean, and that no wiggle as shallow as rounding is left in any part.
 - That the defaults are those above, and that `sample_rate`, `tolerance`, `max_sifts` and the noise's settings do what the tables say.
 - That the parts add back within 5e-15 of the largest sample for each part, from the smallest floats to the largest.
 - That a seed repeats its answer, also on real threads.
