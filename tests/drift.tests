@@ -1,0 +1,43 @@
+// With noise, a rhythm comes off a drift as well as it does off a level.
+
+import emd { Decomposition, Noise }
+import math
+import ./rules { expect_rules_hold }
+import ./signals { minus, plus, tone }
+
+fn root_mean_square(values: [F64]) -> F64 {
+  (math.sum_of(values, value => value * value) / F64(values.size)).sqrt()
+}
+
+// Returns the error in the sum of all the oscillations, as a fraction of the true rhythm.
+fn miss(found: Decomposition, rhythm: [F64]) -> F64 {
+  var error = copy rhythm
+  for oscillation in found.oscillations { error = minus(error, oscillation.values) }
+  root_mean_square(error) / root_mean_square(rhythm)
+}
+
+fn expect_tone_comes_off(drift: [F64], period: F64, amplitude: F64, allowed_miss: F64, seed: Int) {
+  rhythm = tone(drift.size, period, amplitude)
+  series = plus(rhythm, drift)
+  found = emd.decompose_with_noise(series, Noise { seed })
+  expect_rules_hold(series, found)
+
+  medians = found.oscillations.map(oscillation => oscillation.amplitude.sorted()[drift.size / 2])
+  expect medians.count(median => 0.9 * amplitude <= median <= 1.1 * amplitude) == 1
+  expect miss(found, rhythm) < allowed_miss
+}
+
+test "a yearly cycle comes off a station's drift" {
+  drift = List.filled_by(5475, i => 450.0 * F64(i) / 5475.0)
+  expect_tone_comes_off(drift, 365.0, 8.0, allowed_miss: 0.1, seed: each(0..3))
+}
+
+test "a tone comes off a drift that falls from a high level" {
+  drift = List.filled_by(4000, i => 1000.0 - 300.0 * F64(i) / 4000.0)
+  expect_tone_comes_off(drift, 40.0, 1.0, allowed_miss: 0.1, seed: each(0..3))
+}
+
+test "a tone comes off a drift that falls and then rises" {
+  drift = List.filled_by(4000, i => 75.0 * (F64(i) / 2000.0 - 1.0).powi(2))
+  expect_tone_comes_off(drift, 40.0, 1.0, allowed_miss: 0.03, seed: each(0..3))
+}
