@@ -3,7 +3,7 @@
 import emd { Decomposition, Noise }
 import math
 import ./rules { expect_rules_hold }
-import ./signals { minus, plus, tone }
+import ./signals { Shape, drift, minus, plus, tone, white_noise }
 
 fn root_mean_square(values: [F64]) -> F64 {
   (math.sum_of(values, value => value * value) / F64(values.size)).sqrt()
@@ -16,28 +16,48 @@ fn miss(found: Decomposition, rhythm: [F64]) -> F64 {
   root_mean_square(error) / root_mean_square(rhythm)
 }
 
-fn expect_tone_comes_off(drift: [F64], period: F64, amplitude: F64, allowed_miss: F64, seed: Int) {
-  rhythm = tone(drift.size, period, amplitude)
-  series = plus(rhythm, drift)
+fn expect_tone_comes_off(trend: [F64], period: F64, amplitude: F64, allowed_miss: F64, seed: Int) {
+  rhythm = tone(trend.size, period, amplitude)
+  series = plus(rhythm, trend)
   found = emd.decompose_with_noise(series, Noise { seed })
   expect_rules_hold(series, found)
 
-  medians = found.oscillations.map(oscillation => oscillation.amplitude.sorted()[drift.size / 2])
+  medians = found.oscillations.map(oscillation => oscillation.amplitude.sorted()[trend.size / 2])
   expect medians.count(median => 0.9 * amplitude <= median <= 1.1 * amplitude) == 1
   expect miss(found, rhythm) < allowed_miss
 }
 
 test "a yearly cycle comes off a station's drift" {
-  drift = List.filled_by(5475, i => 450.0 * F64(i) / 5475.0)
-  expect_tone_comes_off(drift, 365.0, 8.0, allowed_miss: 0.1, seed: each(0..3))
+  trend = List.filled_by(5475, i => 450.0 * F64(i) / 5475.0)
+  expect_tone_comes_off(trend, 365.0, 8.0, allowed_miss: 0.1, seed: each(0..3))
 }
 
 test "a tone comes off a drift that falls from a high level" {
-  drift = List.filled_by(4000, i => 1000.0 - 300.0 * F64(i) / 4000.0)
-  expect_tone_comes_off(drift, 40.0, 1.0, allowed_miss: 0.1, seed: each(0..3))
+  trend = List.filled_by(4000, i => 1000.0 - 300.0 * F64(i) / 4000.0)
+  expect_tone_comes_off(trend, 40.0, 1.0, allowed_miss: 0.1, seed: each(0..3))
 }
 
 test "a tone comes off a drift that falls and then rises" {
-  drift = List.filled_by(4000, i => 75.0 * (F64(i) / 2000.0 - 1.0).powi(2))
-  expect_tone_comes_off(drift, 40.0, 1.0, allowed_miss: 0.03, seed: each(0..3))
+  trend = List.filled_by(4000, i => 75.0 * (F64(i) / 2000.0 - 1.0).powi(2))
+  expect_tone_comes_off(trend, 40.0, 1.0, allowed_miss: 0.03, seed: each(0..3))
+}
+
+test "a tone comes off a drift of any shape" {
+  trend = drift(2000, each(Shape.all), each(60.0, -20.0))
+  expect_tone_comes_off(trend, 20.0, 1.0, allowed_miss: 0.05, seed: each(0..2))
+}
+
+// Two seeds disagree by more, the stronger the noise is.
+fn effect_of_noise(series: [F64]) -> F64 {
+  fastest = [0, 1].map(seed => {
+    emd.decompose_with_noise(series, Noise { pairs: 2, seed }).oscillations[0].values
+  })
+
+  root_mean_square(minus(fastest[0], fastest[1]))
+}
+
+test "the noise is as strong on a drift of any shape as it is on a level" {
+  hiss = white_noise(2000, each(0..3))
+  series = plus(hiss, drift(2000, each(Shape.all), each(3.0, -30.0, 100.0)))
+  expect (effect_of_noise(series) / effect_of_noise(hiss)).is_near(1.0, 0.15)
 }

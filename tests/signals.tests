@@ -14,6 +14,25 @@ pub fn white_noise(size: Size, seed: Int) -> List<F64> {
   noise
 }
 
+// None of these has more than two turning points, so each is a trend.
+pub type Shape = line | bowl | cubic | one_cycle | growth | settling | s_curve
+
+// The drift spans about `height`, and a negative height turns it over.
+pub fn drift(size: Size, shape: Shape, height: F64) -> List<F64> {
+  List.filled_by(size, i => {
+    t = F64(i) / F64(size)
+    height * match shape {
+      :line => t
+      :bowl => (2.0 * t - 1.0).powi(2)
+      :cubic => 5.0 * (t - 0.1) * (t - 0.5) * (t - 0.9)
+      :one_cycle => (tau * t).sin() / 2.0
+      :growth => (5.0 * (t - 1.0)).exp()
+      :settling => (1.0 + 10.0 * t).ln() / 2.4
+      :s_curve => (10.0 * (t - 0.5)).tanh() / 2.0
+    }
+  })
+}
+
 pub fn plus(a: [F64], b: [F64]) -> List<F64> { List.filled_by(a.size, i => a[i] + b[i]) }
 
 pub fn minus(a: [F64], b: [F64]) -> List<F64> { List.filled_by(a.size, i => a[i] - b[i]) }
