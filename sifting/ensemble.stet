@@ -5,12 +5,12 @@
 // This follows the improved complete ensemble method of Colominas, Schlotthauer and Torres (2014).
 // The noise is itself sifted, and each round adds only its next oscillation.
 
-import math
 import parallel
 import random
 import ./envelopes
 import ./ripples
 import ./sift
+import ./spread { standard_deviation }
 
 // How many pairs are sifted side by side. It limits the memory, and doesn't change the result.
 const batch_size = 16
@@ -101,13 +101,4 @@ fn white_noise(size: Size, seed: Int, pair: Int) -> List<F64> {
   var rng = random.stream(seed, pair), noise = List<F64>()
   for _ in 0..size { noise.push(rng.normal()) }
   noise
-}
-
-fn standard_deviation(series: [F64]) -> F64 {
-  // Scaling keeps the squares clear of overflow and underflow.
-  (_, exponent) = ripples.magnitude(series).frexp()
-  scaled = series.map(value => value.ldexp(-exponent))
-  mean = math.sum(scaled) / F64(scaled.size)
-  variance = math.sum_of(scaled, value => (value - mean) * (value - mean)) / F64(scaled.size)
-  variance.sqrt().ldexp(exponent)
 }

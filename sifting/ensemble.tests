@@ -1,13 +1,8 @@
+import math
 import ../tests/signals { distance, minus, plus, tone }
 
 const usual = sift.Settings { tolerance: 0.02, max_sifts: 1000 }
 const loose = sift.Settings { tolerance: 0.3, max_sifts: 4 }
-
-test "the standard deviation is right at any size" {
-  scale = F64(1).ldexp(each(0, -1000, 1000))
-  series = [2.0, 4.0, 4.0, 4.0, 5.0, 5.0, 7.0, 9.0].map(value => value * scale)
-  expect standard_deviation(series) == 2.0 * scale
-}
 
 test "each round averages over every pair, with the noise's next oscillation" {
   (pairs, settings) = (each(1, batch_size + 3), each(usual, loose))
