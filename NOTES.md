@@ -5,7 +5,6 @@
 - **What if sifting never gives a clean oscillation?** SPEC.md says to repeat until it does, but nothing makes that end. We stop after a number of sifts that the caller can change, and return the oscillation without the clean mark if it hasn't earned it.
 - **What if the remainder never runs out of turning points?** Nothing in the method rules that out, though no series is known to do it. We refuse the series after 100 oscillations, which the caller can change, and never return a trend that still oscillates.
 - **With noise, does a rhythm have to come out in just one oscillation?** Rule 4 reads that way, but the method often shares one between two neighbors, even a steady tone. Each then has the rhythm's frequency and part of its amplitude. We return both, and don't merge them.
-- **Should the noise ignore the drift?** Its strength is a fraction of the whole remainder's spread, as in the published method. A tone of amplitude 1 on a drift of 500 then comes out at 0.36, though without noise it's exact. We could measure the spread without the trend.
 - **Should a phase that runs backward count as a negative frequency?** We count its speed, so a staircase averages too high: by 44% for a tone of 200 levels and 5,000 samples to a cycle. A signed frequency would average out, but leave its stated range.
 - **Should rounding be judged near each sample?** We judge it by the largest sample of all. So one marker of 1e37 for a missing value flattens a whole tone of amplitude 1, with no refusal. We could refuse such a series, or judge locally.
 - **Should a silence come out silent?** Without noise, oscillations can swing there to two or three times the series' range, and cancel each other. Keeping them at zero would need a rule for what counts as a silence.
@@ -18,6 +17,7 @@
 4. Rhythms that are well apart come out separately, from fast to slow, each with the frequency and amplitude that it has at each moment.
 5. I never get a NaN or an infinity. A series that can't be decomposed is refused, with the reason.
 6. The same series, options and seed give me the same answer.
+7. A drift doesn't make the added noise stronger.
 
 ## Other rules
 - A flat peak or trough is one turning point, at its middle. A pause on a slope isn't one, and nor is either end of the series.
@@ -25,5 +25,6 @@
 - A wiggle no deeper than 16 × 2^-52 of the largest sample is taken for rounding. It's flattened, and never becomes an oscillation. Below the smallest normal float, that depth stays at 16 of the smallest steps.
 - Every oscillation is sifted at least once, even if the remainder is already clean. So a faint slow rhythm is still separated from a strong fast one.
 - What sifting leaves stays within the range of what it sifted, give or take an eighth of that range. In a silence, a swing is cut off level there.
+- With noise, shallow wiggles don't turn a drift into an oscillation. If sifting would take far more than all that oscillates, and the remainder is a trend but for wiggles no deeper than half the strongest noise, the last oscillation is just those wiggles.
 - Where an oscillation's phase briefly runs backward, the frequency is the speed at which it does, and isn't negative.
 - `:not_finite` names the first bad sample.

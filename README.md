@@ -46,7 +46,7 @@ demo/main.stet is a longer example. The samples have to be evenly spaced. Both c
 | `Noise` | Default | |
 |-|-|-|
 | `pairs` | 50 | Each pair is a copy with noise added, and a copy with the same noise subtracted |
-| `strength` | 0.2 | The noise's standard deviation, as a fraction of that of what's being sifted |
+| `strength` | 0.2 | The noise's standard deviation, as a fraction of that of what oscillates in the remainder being sifted. The trend, straight or curved, doesn't count |
 | `seed` | 0 | The same seed gives the same answer |
 
 Every setting but the seed has to be finite and above zero, and building an `Options` or a `Noise` with one that isn't is a panic. Test a number from outside your program with `emd.Positive.of(x)` or `emd.Count.of(n)`.
@@ -54,7 +54,8 @@ Every setting but the seed has to be finite and above zero, and building an `Opt
 A call fails with an `emd.Problem`: `:not_finite(index)` for a NaN or an infinity, `:overflow` if a result is too large for an F64, or `:gave_up(count)`.
 
 ## What to expect
-- **Use noise when a rhythm comes and goes.** Without it, the first oscillation holds the fast rhythm where there is one, and a slower rhythm elsewhere. With it, the parts still add back, but about half aren't clean, the first few may hold only leftover noise, and one rhythm may be shared between two neighbors. The noise grows with the whole series, drift included, so remove a large drift first or lower `strength`. The method is the improved complete ensemble of Colominas, Schlotthauer and Torres (2014).
+- **Use noise when a rhythm comes and goes.** Without it, the first oscillation holds the fast rhythm where there is one, and a slower rhythm elsewhere. With it, the parts still add back, but about half aren't clean, the first few may hold only leftover noise, and one rhythm may be shared between two neighbors. The method is the improved complete ensemble of Colominas, Schlotthauer and Torres (2014).
+- **A drift doesn't make the noise stronger, but a large slow oscillation does.** That counts toward `strength`, so lower it if you want a faint rhythm on top of one. A rhythm that's too faint to make turning points on its drift stays in the trend, with or without noise. The spread is measured about cubics that each span a few of the slowest cycles. So a drift that adds under 3% to it isn't noticed, and one that jumps or bends sharply within those few cycles counts in part.
 - **Trust the middle most.** Envelopes and frequencies are extrapolated near the ends, which affects a cycle or two, and less beyond. Across a long silence there's nothing to draw envelopes through, and oscillations can swing to two or three times the series' range and cancel each other. Noise prevents most of that.
 - **Look at the amplitude too.** What sifting misses comes out as extra oscillations. They reach 5% of a tone at about 7 samples to a cycle, and a third of it at 2.5. A frequency means little where its amplitude is near zero.
 - **Not every rhythm can be separated.** Rhythms less than about an octave apart come out as one that beats. A rhythm that's too faint to make turning points stays inside the slower one.
@@ -83,6 +84,7 @@ The proofs assume the claims of Stet's own libraries. They say nothing about whi
 ## What's only tested
 - That a finite series with three or more turning points gets a result, and not a needless `:gave_up` or `:overflow`.
 - That known rhythms come out separately and from fast to slow, with the right frequencies and amplitudes, with and without noise. Where two neighbors share a rhythm, the test adds their amplitudes.
+- That the noise is as strong on a drift as on a level, and that a tone comes off the drift, for seven shapes of drift.
 - That across a silence, no oscillation swings beyond three times the series' range.
 - That a glitch or an edge at the end of a series doesn't make amplitudes run away.
 - That frequencies stay in their range, and that a phase that runs backward counts as its speed.

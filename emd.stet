@@ -40,7 +40,8 @@ pub data Options {
 pub data Noise {
   // Each pair is one copy of the series with some noise added, and one with it subtracted.
   pairs: Count = 50,
-  // The white noise's standard deviation, as a fraction of that of the remainder being sifted.
+  // The white noise's standard deviation, as a fraction of that of what oscillates in the remainder
+  // being sifted. Its trend doesn't count.
   strength: Positive = 0.2,
   seed: Int = 0,
 }

@@ -1,5 +1,5 @@
 import math
-import ../tests/signals { distance, minus, plus, tone }
+import ../tests/signals { distance, drift, minus, plus, tone }
 
 const usual = sift.Settings { tolerance: 0.02, max_sifts: 1000 }
 const loose = sift.Settings { tolerance: 0.3, max_sifts: 4 }
@@ -11,7 +11,7 @@ test "each round averages over every pair, with the noise's next oscillation" {
   var remainder = plus(tone(120, 9.0), tone(120, 31.0, 2.0))
   for _ in 0..2 {
     var total = List.filled(120, 0.0)
-    gain = 0.3 * standard_deviation(remainder)
+    gain = 0.3 * spread.about_trend(remainder)
     for edit noise in noises {
       left = sift.slow_part(noise, 0.0, settings)
       added = minus(noise, left).map(value => gain * value)
@@ -41,7 +41,7 @@ test "the noise is white and normal, with a mean of 0 and a variance of 1" {
   size = 40_000
   noise = white_noise(size, each(0, -5), each(0, 49))
   expect (math.sum(noise) / F64(size)).is_near(0.0, 0.02)
-  expect standard_deviation(noise).is_near(1.0, 0.015)
+  expect spread.standard_deviation(noise).is_near(1.0, 0.015)
   expect (F64(noise.count(value => value.abs() > 2.0)) / F64(size)).is_near(0.0455, 0.0045)
 
   for lag in 1..=2 {
@@ -73,4 +73,14 @@ test "the noise is still added while any pair has some left" {
 test "noise that has only rounding left has run out" {
   noise = List.filled_by(60, i => [0.1, 0.8, 0.1, 0.8 + 4e-15][i % 4])
   expect not envelopes.can_be_drawn(sift_pair(tone(60, 9.0), noise, 0.1, 0.0, usual).noise_left)
+}
+
+test "a wiggle of leftover noise doesn't turn a drift into an oscillation" {
+  var remainder = drift(400, :one_cycle, 80.0)
+  remainder[100] -= 0.01
+  var ensemble = Ensemble { ..Ensemble(400, 2, 0.2, 0, usual), strongest_gain: 0.2 }
+  expect distance(sift.slow_part(remainder, 0.0, usual), remainder) > 10.0
+
+  slow = ensemble.slow_part(remainder, 0.0)
+  expect distance(slow, remainder) < 0.01 and not envelopes.can_be_drawn(slow)
 }
