@@ -2,8 +2,8 @@
 
 import emd { Decomposition, Options }
 import math
-import ./rules { expect_rules_hold }
-import ./signals { tone }
+import ./rules { expect_rules_hold, sign_changes }
+import ./signals { tone, white_noise }
 
 fn checked(series: [F64], sample_rate: F64 = 1.0) -> Decomposition {
   found = emd.decompose(series, Options { sample_rate })
@@ -33,4 +33,34 @@ test "cycles are counted right up to half the sample rate" {
   alternating = List.filled_by(1000, i => if i % 2 == 0 { 1.0 } else { -1.0 })
   expect 495.0 <= math.sum(checked(alternating).oscillations[0].frequency) <= 500.0
   expect 483.0 <= math.sum(checked(tone(1000, 2.05)).oscillations[0].frequency) <= 493.0
+}
+
+type Wave = sine | square | triangle | lopsided
+
+// Each of these goes through one cycle in each period, and swings about as far as `amplitude`.
+fn wave(kind: Wave, period: F64, amplitude: F64) -> List<F64> {
+  tone(2000, period, phase: 1.0).map(value => {
+    amplitude * match kind {
+      :sine => value
+      :square => if value > 0.0 { 1.0 } else { -1.0 }
+      :triangle => value.asin()
+      :lopsided => value.exp() - 1.0
+    }
+  })
+}
+
+test "any steady wave counts one cycle for each period, however it's rounded" {
+  period = each(2.01, 2.05, 2.3, 3.7, 10.3, 47.0, 365.0)
+  series = rounded(wave(each(Wave.all), period, each(1.6, 3.0, 20.0, 1e6)))
+  expect math.sum(checked(series).oscillations[0].frequency).is_near(2000.0 / period, 1.0)
+}
+
+// A faint cycle between strong ones can be a loop that the phase slips back through, so a few go
+// uncounted. The fastest oscillation has the fewest of those, and the most steps near half a turn.
+test "each oscillation of noise counts a cycle for every two zero crossings" {
+  for k, oscillation in checked(white_noise(4000, each(0..5))).oscillations {
+    cycles = F64(sign_changes(oscillation.values)) / 2.0
+    fewest = if k == 0 { 0.99 * cycles } else { 0.97 * cycles - 3.0 }
+    expect fewest <= math.sum(oscillation.frequency) <= 1.005 * cycles + 1.0
+  }
 }

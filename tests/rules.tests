@@ -3,7 +3,7 @@
 import emd { Decomposition }
 import math
 
-fn sign_changes(numbers: [F64]) -> Int {
+pub fn sign_changes(numbers: [F64]) -> Int {
   var signs = numbers.filter(number => number != 0.0).map(number => number > 0.0)
   signs.dedup()
   max(signs.size - 1, 0)
