@@ -5,7 +5,6 @@
 - **What if sifting never gives a clean oscillation?** SPEC.md says to repeat until it does, but nothing makes that end. We stop after a number of sifts that the caller can change, and return the oscillation without the clean mark if it hasn't earned it.
 - **What if the remainder never runs out of turning points?** Nothing in the method rules that out, though no series is known to do it. We refuse the series after 100 oscillations, which the caller can change, and never return a trend that still oscillates.
 - **With noise, does a rhythm have to come out in just one oscillation?** Rule 4 reads that way, but the method often shares one between two neighbors, even a steady tone. Each then has the rhythm's frequency and part of its amplitude. We return both, and don't merge them.
-- **Should a phase that runs backward count as a negative frequency?** We count its speed, so a staircase averages too high: by 44% for a tone of 200 levels and 5,000 samples to a cycle. A signed frequency would average out, but leave its stated range.
 - **Should rounding be judged near each sample?** We judge it by the largest sample of all. So one marker of 1e37 for a missing value flattens a whole tone of amplitude 1, with no refusal. We could refuse such a series, or judge locally.
 - **Should a silence come out silent?** Without noise, oscillations can swing there to two or three times the series' range, and cancel each other. Keeping them at zero would need a rule for what counts as a silence.
 - **How far does rule 4 reach?** Envelopes go through the samples at turning points. So a rhythm that's too faint to make any isn't separated, and one with few samples to a cycle sheds a false slower one. Finding turns in the slope, or between samples, would help, but SPEC.md's method does neither.
@@ -18,6 +17,7 @@
 5. I never get a NaN or an infinity. A series that can't be decomposed is refused, with the reason.
 6. The same series, options and seed give me the same answer.
 7. A drift doesn't make the added noise stronger.
+8. An oscillation's frequencies, added up and divided by the sample rate, count the cycles that it really goes through, and each stays between 0 and half the sample rate.
 
 ## Other rules
 - A flat peak or trough is one turning point, at its middle. A pause on a slope isn't one, and nor is either end of the series.
@@ -26,5 +26,6 @@
 - Every oscillation is sifted at least once, even if the remainder is already clean. So a faint slow rhythm is still separated from a strong fast one.
 - What sifting leaves stays within the range of what it sifted, give or take an eighth of that range. In a silence, a swing is cut off level there.
 - With noise, shallow wiggles don't turn a drift into an oscillation. If sifting would take far more than all that oscillates, and the remainder is a trend but for wiggles no deeper than half the strongest noise, the last oscillation is just those wiggles.
-- Where an oscillation's phase briefly runs backward, the frequency is the speed at which it does, and isn't negative.
+- A phase that slips backward and then makes up the ground hasn't advanced, so the frequency is 0 through both movements.
+- A phase that seems to slip by over a quarter of a turn in one sample has gone forward by the rest of the turn. What's beyond half a turn is counted in the next samples.
 - `:not_finite` names the first bad sample.

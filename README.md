@@ -32,7 +32,7 @@ demo/main.stet is a longer example. The samples have to be evenly spaced. Both c
 | An oscillation's | Is |
 |-|-|
 | `values` | Its share of each sample |
-| `frequency` | Its frequency at each sample, from 0 to half the sample rate |
+| `frequency` | Its frequency at each sample, from 0 to half the sample rate. Added up and divided by the sample rate, they count its cycles |
 | `amplitude` | Its amplitude at each sample. Both of these come from its Hilbert transform |
 | `is_clean` | Whether its counts of turning points and zero crossings differ by at most one |
 
@@ -58,8 +58,9 @@ A call fails with an `emd.Problem`: `:not_finite(index)` for a NaN or an infinit
 - **A drift doesn't make the noise stronger, but a large slow oscillation does.** That counts toward `strength`, so lower it if you want a faint rhythm on top of one. A rhythm that's too faint to make turning points on its drift stays in the trend, with or without noise. The spread is measured about cubics that each span a few of the slowest cycles. So a drift that adds under 3% to it isn't noticed, and one that jumps or bends sharply within those few cycles counts in part.
 - **Trust the middle most.** Envelopes and frequencies are extrapolated near the ends, which affects a cycle or two, and less beyond. Across a long silence there's nothing to draw envelopes through, and oscillations can swing to two or three times the series' range and cancel each other. Noise prevents most of that.
 - **Look at the amplitude too.** What sifting misses comes out as extra oscillations. They reach 5% of a tone at about 7 samples to a cycle, and a third of it at 2.5. A frequency means little where its amplitude is near zero.
+- **Average the frequency of a rounded tone.** It may jitter from sample to sample, but the jitter averages out. Where the phase slips backward, the frequency is 0 until the ground is made up. That leaves out a cycle that's much fainter than the oscillation is nearby: up to a few in a hundred for noise, and the tail of a tone that dies away.
 - **Not every rhythm can be separated.** Rhythms less than about an octave apart come out as one that beats. A rhythm that's too faint to make turning points stays inside the slower one.
-- **Clean up the samples first.** A huge marker for a missing value, such as 1e36, makes the rest count as rounding, and it's lost. If coarse rounding leaves a slow rhythm as a staircase, its frequency jitters and averages too high, so keep fewer samples.
+- **Clean up the samples first.** A huge marker for a missing value, such as 1e36, makes the rest count as rounding, and it's lost.
 - **Time and memory.** A million samples of white noise took 8 s and 600 MB. With the default noise, 100,000 took 16 s on four cores, and 150 MB.
 
 ## What's proved
@@ -87,7 +88,7 @@ The proofs assume the claims of Stet's own libraries. They say nothing about whi
 - That the noise is as strong on a drift as on a level, and that a tone comes off the drift, for seven shapes of drift.
 - That across a silence, no oscillation swings beyond three times the series' range.
 - That a glitch or an edge at the end of a series doesn't make amplitudes run away.
-- That frequencies stay in their range, and that a phase that runs backward counts as its speed.
+- That frequencies stay in their range, that they add up to the cycles of steady waves, rounded or not, and that a slip of the phase and its recovery don't count.
 - That sifting without noise makes oscillations clean, and that no wiggle as shallow as rounding is left in any part.
 - That the defaults are those above, and that `sample_rate`, `tolerance`, `max_sifts` and the noise's settings do what the tables say.
 - That the parts add back within 5e-15 of the largest sample for each part, from the smallest floats to the largest.

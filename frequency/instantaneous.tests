@@ -22,18 +22,31 @@ test "a rhythm that speeds up and swells is followed" {
   }
 }
 
-test "a phase that runs backward has the speed at which it does" {
+test "a phase that slips backward has no frequency until it has made up the ground" {
   // The point is the sum of two arms that turn at these rates, of lengths 1 and 1/2. Where they
-  // point opposite ways, the short arm's speed wins.
+  // point opposite ways, the short arm's speed wins. The phase is in cycles.
   (slow, fast) = (1.0 / 200.0, 1.0 / 50.0)
-  velocity = List.filled_by(2000, i => {
-    alignment = (tau * (fast - slow) * F64(i)).cos()
-    (slow + 0.25 * fast + 0.5 * (slow + fast) * alignment) / (1.25 + alignment)
+  phase = List.filled_by(2000, i => {
+    between = tau * (fast - slow) * F64(i)
+    slow * F64(i) + (0.5 * between.sin()).atan2(1.0 + 0.5 * between.cos()) / tau
   })
 
-  expect velocity[900].is_near(-0.01, 1e-12)
+  expect (phase[901] - phase[899]).is_near(-0.02, 1e-3)
+  furthest = List.filled_by(2000, i => phase[..i + 1].max() else 0.0)
   found = measure(plus(tone(2000, 1.0 / slow), tone(2000, 1.0 / fast, 0.5)))
-  expect distance(found.frequency, velocity.map(value => value.abs()), margin: 500) < 0.001
+  for i in 500..1500 {
+    expect found.frequency[i].is_near((furthest[i + 1] - furthest[i - 1]) / 2.0, 0.0005)
+  }
+}
+
+test "steps that only go forward are counted as they are" (parts: List<u8>) {
+  angles = parts.map(part => pi * (F64(part) / 255.0))
+  expect advances(angles) == angles
+}
+
+test "a step of over half a turn goes forward, and its excess is counted next" {
+  (x, y) = ([1.0, 3.5.cos()], [0.0, 3.5.sin()])
+  expect distance(advances([angle_swept(x, y, 1), 1.0]), [pi, 4.5 - pi]) < 1e-12
 }
 
 test "no angle is swept from the origin, whatever the signs of its zeros" {
