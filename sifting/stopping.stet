@@ -18,10 +18,9 @@ spec fn is_near(a: [F64], b: [F64], depth: F64) -> Bool {
   a.size == b.size and every i in 0..a.size { (a[i] - b[i]).abs() <= depth }
 }
 
-// Each of the two parts is within `depth` of its share in an exact split.
+// `slow` is `whole` minus `fast`, give or take `depth`.
 spec fn splits_into(whole: [F64], fast: [F64], slow: [F64], depth: F64) -> Bool {
-  fast.size == whole.size and slow.size == whole.size and any exact: List<F64> {
-    is_near(exact, slow, depth)
-      and every i in 0..whole.size { ((whole[i] - exact[i]) - fast[i]).abs() <= depth }
-  }
+  fast.size == whole.size
+    and slow.size == whole.size
+    and every i in 0..whole.size { ((whole[i] - fast[i]) - slow[i]).abs() <= depth }
 }
