@@ -71,7 +71,7 @@ All of this is for both calls. Rounding here means 16 × 2^-52 of the largest sa
 Whenever a call returns a result:
 - **The parts add back.** Subtracting the oscillations from a sample leaves the trend, within 2e-14 × T for each part. T is any number from 1e-30 to 1e50 that bounds the series, the oscillations and the differences on the way. This covers up to a million oscillations.
 - An oscillation is marked clean exactly when its counts of turning points and zero crossings differ by at most one.
-- **Extraction stops neither early nor late.** The trend has fewer than three turning points, and each oscillation came from a remainder that had at least three. The first remainder is the series, and each later one is the one before minus its oscillation, within twice the rounding at each step. So the proof would allow an extra oscillation made only of rounding, which is left to the tests.
+- **Extraction stops neither early nor late.** The trend has fewer than three turning points, and each oscillation came from a remainder that had at least three. The first remainder is the series, and each later one is the one before minus its oscillation, within rounding at each step. The proof would still allow an extra oscillation made only of rounding, which is left to the tests.
 - There are at most `give_up_after` oscillations.
 - Every list has an item for each sample. Values, frequencies, amplitudes and the trend are finite. That's checked on every call, which fails with `:overflow` otherwise.
 

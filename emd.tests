@@ -99,7 +99,8 @@ fn ring_down(size: Size, period: F64, decay_time: F64) -> List<F64> {
 }
 
 test "a tone that dies away to nothing comes out clean" {
-  expect checked(ring_down(500, 18.0, 15.0)).oscillations[0].is_clean
+  oscillations = checked(ring_down(500, 18.0, 15.0)).oscillations
+  expect not oscillations.is_empty() and oscillations.all(oscillation => oscillation.is_clean)
 }
 
 test "every oscillation comes out clean, whatever size of wiggle meets rounding" {

@@ -74,16 +74,13 @@ pub proof fn after_extracting(
   series: [F64],
   earlier: [List<F64>],
   remainder: [F64],
-  proposed: [F64],
   fast: List<F64>,
   slow: [F64],
   depth: F64,
 ) {
   require is_shallow(depth, series), adds_back(series, earlier, remainder)
   require remainder.size == series.size, fast.size == series.size, slow.size == series.size
-  require proposed.size == series.size
-  require every i in 0..series.size { ((remainder[i] - proposed[i]) - fast[i]).abs() <= depth }
-  require every i in 0..series.size { (proposed[i] - slow[i]).abs() <= depth }
+  require every i in 0..series.size { ((remainder[i] - fast[i]) - slow[i]).abs() <= depth }
   claim adds_back(series, earlier + [fast], slow)
 
   prove every top: F64 {
@@ -92,7 +89,7 @@ pub proof fn after_extracting(
     }
   } by {
     if bounds(top, series) {
-      at_one_sample(series[i], earlier, i, remainder[i], proposed[i], fast, slow[i], top)
+      at_one_sample(series[i], earlier, i, remainder[i], fast, slow[i], top)
     }
   }
 }
@@ -102,89 +99,55 @@ proof fn at_one_sample(
   earlier: [List<F64>],
   i: Int,
   rest: F64,
-  proposed: F64,
   fast: List<F64>,
   slow: F64,
   top: F64,
 ) {
   require is_in_reach(top), 0 <= i < fast.size, adds_back_at(value, earlier, i, rest, top)
-  require is_flattened_split(rest, proposed, slow, fast[i], top)
+  require ((rest - fast[i]) - slow).abs() <= 4e-15 * top
   claim adds_back_at(value, earlier + [fast], i, slow, top)
 
   if earlier.size < most_oscillations and stays_within(value, earlier + [fast], i, top) {
     left = left_over(value, earlier, i)
     allowance_grows(earlier.size, top)
-    error_grows_less(left, rest, proposed, slow, fast[i], allowance(earlier.size, top), top)
+    error_grows_less(left, rest, slow, fast[i], allowance(earlier.size, top), top)
   }
-}
-
-// The remainder `rest` was split at `proposed`, and then both parts were flattened.
-spec fn is_flattened_split(rest: F64, proposed: F64, slow: F64, fast: F64, top: F64) -> Bool {
-  ((rest - proposed) - fast).abs() <= 4e-15 * top and (proposed - slow).abs() <= 4e-15 * top
 }
 
 proof fn allowance_grows(count: Int, top: F64) {
   require is_in_reach(top), 0 <= count <= most_oscillations
   claim 0.0 <= allowance(count, top) <= top
-  claim allowance(count, top) + 1.9e-14 * top <= allowance(count + 1, top)
+  claim allowance(count, top) + 1.5e-14 * top <= allowance(count + 1, top)
 }
 
 // `left` is what subtraction has left so far, and `rest` is the remainder that extraction holds.
-proof fn error_grows_less(
-  left: F64,
-  rest: F64,
-  proposed: F64,
-  slow: F64,
-  fast: F64,
-  allowed: F64,
-  top: F64,
-) {
+proof fn error_grows_less(left: F64, rest: F64, slow: F64, fast: F64, allowed: F64, top: F64) {
   require is_in_reach(top), 0.0 <= allowed <= top, left.abs() <= top, fast.abs() <= top
-  require (left - rest).abs() <= allowed, is_flattened_split(rest, proposed, slow, fast, top)
-  claim ((left - fast) - slow).abs() <= allowed + 1.9e-14 * top
+  require (left - rest).abs() <= allowed, ((rest - fast) - slow).abs() <= 4e-15 * top
+  claim ((left - fast) - slow).abs() <= allowed + 1.5e-14 * top
 
-  sizes_are_near(left, rest, proposed, slow, fast, top)
-  flattenings_add(rest, proposed, slow, fast, top)
-  depths_add((rest - slow) - fast, (rest - proposed) - fast, proposed - slow, top)
+  sizes_are_near(left, rest, slow, fast, top)
   errors_add(left, rest, slow, fast, top)
-  bounds_add((left - fast) - slow, left - rest, (rest - slow) - fast, allowed, top)
+  bounds_add((left - fast) - slow, left - rest, (rest - fast) - slow, allowed, top)
 }
 
-proof fn sizes_are_near(left: F64, rest: F64, proposed: F64, slow: F64, fast: F64, top: F64) {
+proof fn sizes_are_near(left: F64, rest: F64, slow: F64, fast: F64, top: F64) {
   require is_in_reach(top), left.abs() <= top, fast.abs() <= top
-  require (left - rest).abs() <= top, is_flattened_split(rest, proposed, slow, fast, top)
-  claim rest.abs() <= 2.1 * top
-  claim proposed.abs() <= 3.2 * top
-  claim slow.abs() <= 3.3 * top
-}
-
-proof fn flattenings_add(rest: F64, proposed: F64, slow: F64, fast: F64, top: F64) {
-  require is_in_reach(top), fast.abs() <= top
-  require rest.abs() <= 2.1 * top, proposed.abs() <= 3.2 * top, slow.abs() <= 3.3 * top
-  claim ((rest - slow) - fast).abs() <= 10.0 * top
-  claim (((rest - slow) - fast) - ((rest - proposed) - fast) - (proposed - slow)).abs()
-    <= 5e-15 * top
-}
-
-proof fn depths_add(error: F64, of_fast: F64, of_slow: F64, top: F64) {
-  require is_in_reach(top), error.abs() <= 10.0 * top
-  require of_fast.abs() <= 4e-15 * top, of_slow.abs() <= 4e-15 * top
-  require (error - of_fast - of_slow).abs() <= 5e-15 * top
-  claim error.abs() <= 1.35e-14 * top
+  require (left - rest).abs() <= top, ((rest - fast) - slow).abs() <= 4e-15 * top
+  claim rest.abs() <= 3.0 * top
+  claim slow.abs() <= 5.0 * top
 }
 
 proof fn errors_add(left: F64, rest: F64, slow: F64, fast: F64, top: F64) {
   require is_in_reach(top), left.abs() <= top, fast.abs() <= top
-  require rest.abs() <= 2.1 * top, slow.abs() <= 3.3 * top
+  require rest.abs() <= 3.0 * top, slow.abs() <= 5.0 * top
   claim ((left - fast) - slow).abs() <= 10.0 * top
-  claim (((left - fast) - slow) - (left - rest) - ((rest - slow) - fast)).abs() <= 4e-15 * top
+  claim (((left - fast) - slow) - (left - rest) - ((rest - fast) - slow)).abs() <= 5e-15 * top
 }
 
 proof fn bounds_add(error: F64, earlier: F64, added: F64, allowed: F64, top: F64) {
   require is_in_reach(top), 0.0 <= allowed <= top, error.abs() <= 10.0 * top
-  require earlier.abs() <= allowed, added.abs() <= 1.35e-14 * top
-  require (error - earlier - added).abs() <= 4e-15 * top
-  claim error.abs() <= allowed + 1.9e-14 * top
-
-  prove (error - earlier).abs() <= 1.8e-14 * top
+  require earlier.abs() <= allowed, added.abs() <= 4e-15 * top
+  require (error - earlier - added).abs() <= 5e-15 * top
+  claim error.abs() <= allowed + 1.5e-14 * top
 }

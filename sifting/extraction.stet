@@ -57,25 +57,47 @@ pub fn extract(series: [F64], give_up_after: Int, slow_part: fn([F64], F64) -> L
     // Nothing makes sifting converge. A remainder can even gain turning points, as after spikes.
     if oscillations.size >= give_up_after { fail :gave_up(oscillations.size) }
 
-    var slow = slow_part(remainder, ripple_depth)
-    if slow.size != series.size { never }
-    check_finite(slow)
-    spec proposed = slow
+    proposed = slow_part(remainder, ripple_depth)
+    if proposed.size != series.size { never }
+    check_finite(proposed)
 
-    // This has to be the very oscillation that sifting found clean, so `slow` is flattened later.
-    var fast = List.filled_by(series.size, i => remainder[i] - slow[i])
-    check_finite(fast)
-    ripples.flatten(edit fast, ripple_depth)
-    ripples.flatten(edit slow, ripple_depth)
-    proof adding_back.after_extracting(
-      series, oscillations, remainder, proposed, fast, slow, ripple_depth,
-    )
+    // This has to be the very oscillation that sifting found clean, so nothing is flattened first.
+    fast = flat_difference(remainder, proposed, ripple_depth)
+    slow = next_remainder(remainder, fast, proposed, ripple_depth)
+    proof adding_back.after_extracting(series, oscillations, remainder, fast, slow, ripple_depth)
 
     oscillations.push(fast)
     remainder = slow
   }
 
   Parts { oscillations, trend: remainder }
+}
+
+// The proposal is preferred, since it has none of the oscillation's rounding errors. But where
+// flattening moves a sample in both parts, it can be twice the depth from what's really left.
+fn next_remainder(remainder: [F64], fast: [F64], take proposed: List<F64>, depth: F64) -> List<F64>
+    fails Problem {
+  require fast.size == remainder.size, proposed.size == remainder.size
+  claim if succeeds { result.size == remainder.size }
+
+  ripples.flatten(edit proposed, depth)
+  for i, value in proposed {
+    if ((remainder[i] - fast[i]) - value).abs() > depth {
+      return flat_difference(remainder, fast, depth)
+    }
+  }
+
+  proposed
+}
+
+fn flat_difference(whole: [F64], part: [F64], depth: F64) -> List<F64> fails Problem {
+  require part.size == whole.size
+  claim if succeeds { result.size == whole.size }
+
+  var difference = List.filled_by(whole.size, i => whole[i] - part[i])
+  check_finite(difference)
+  ripples.flatten(edit difference, depth)
+  difference
 }
 
 pub fn check_finite(values: [F64]) fails Problem {

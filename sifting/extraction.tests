@@ -1,4 +1,4 @@
-import ../tests/signals { distance, minus, tone }
+import ../tests/signals { distance, minus, tone, white_noise }
 import ./sift
 
 const usual = sift.Settings { tolerance: 0.02, max_sifts: 1000 }
@@ -21,4 +21,10 @@ fn expect_steps_within_rounding(series: [F64]) {
 test "as a tone dies away, no remainder moves by more than rounding" {
   ringing = tone(500, 18.0)
   expect_steps_within_rounding(List.filled_by(500, i => (-F64(i) / 15.0).exp() * ringing[i]))
+}
+
+test "where every wiggle is close to rounding, no remainder moves by more than that" {
+  seed = each(0..30)
+  scale = F64(5 + 3 * seed) * F64.epsilon()
+  expect_steps_within_rounding(white_noise(100, seed).map(value => 1.0 + scale * value))
 }
