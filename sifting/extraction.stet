@@ -79,10 +79,13 @@ fn next_remainder(remainder: [F64], fast: [F64], take proposed: List<F64>, depth
     fails Problem {
   require fast.size == remainder.size, proposed.size == remainder.size
   claim if succeeds { result.size == remainder.size }
+  claim if succeeds and depth >= 0.0 {
+    every i, value in result { ((remainder[i] - fast[i]) - value).abs() <= depth }
+  }
 
   ripples.flatten(edit proposed, depth)
   for i, value in proposed {
-    if ((remainder[i] - fast[i]) - value).abs() > depth {
+    if not (((remainder[i] - fast[i]) - value).abs() <= depth) {
       return flat_difference(remainder, fast, depth)
     }
   }
