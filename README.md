@@ -40,7 +40,7 @@ demo/main.stet is a longer example. The samples have to be evenly spaced. Both c
 |-|-|-|
 | `sample_rate` | 1 | Samples per unit of time. Frequencies are in cycles per that unit |
 | `tolerance` | 0.02 | How small the envelopes' average has to get, beside the oscillation. Less separates close rhythms better, and takes longer |
-| `max_sifts` | 1000 | After this many sifts, an oscillation is taken as it is, clean or not |
+| `max_sifts` | 1000 | After this many sifts, an oscillation is taken as it is, and is marked clean only if it is |
 | `give_up_after` | 100 | A series that needs more oscillations is refused. A million samples of noise need about 18 |
 
 | `Noise` | Default | |
@@ -56,11 +56,11 @@ A call fails with an `emd.Problem`: `:not_finite(index)` for a NaN or an infinit
 ## What to expect
 - **Use noise when a rhythm comes and goes.** Without it, the first oscillation holds the fast rhythm where there is one, and a slower rhythm elsewhere. With it, the parts still add back, but about half aren't clean, the first few may hold only leftover noise, and one rhythm may be shared between two neighbors. The method is the improved complete ensemble of Colominas, Schlotthauer and Torres (2014).
 - **A drift doesn't make the noise stronger, but a large slow oscillation does.** That counts toward `strength`, so lower it if you want a faint rhythm on top of one. A rhythm that's too faint to make turning points on its drift stays in the trend, with or without noise. The spread is measured about cubics that each span a few of the slowest cycles. So a drift that adds under 3% to it isn't noticed, and one that jumps or bends sharply within those few cycles counts in part.
-- **Trust the middle most.** Envelopes and frequencies are extrapolated near the ends, which affects a cycle or two, and less beyond. Across a long silence there's nothing to draw envelopes through, and oscillations can swing to two or three times the series' range and cancel each other. Noise prevents most of that.
+- **Trust the middle most.** Envelopes and frequencies are extrapolated near the ends, which affects a cycle or two, and less beyond. A silence needn't come out silent. There's nothing to draw envelopes through there, and oscillations can swing to two or three times the series' range and cancel each other. Noise prevents most of that.
 - **Look at the amplitude too.** What sifting misses comes out as extra oscillations. They reach 5% of a tone at about 7 samples to a cycle, and a third of it at 2.5. A frequency means little where its amplitude is near zero.
-- **Average the frequency of a rounded tone.** It may jitter from sample to sample, but the jitter averages out. Where the phase slips backward, the frequency is 0 until the ground is made up. That leaves out a cycle that's much fainter than the oscillation is nearby: up to a few in a hundred for noise, and the tail of a tone that dies away.
+- **Average the frequency of a rounded tone.** It may jitter from sample to sample, but the jitter averages out. Where the phase slips backward, the frequency is 0 until the ground is made up. The phase doesn't go around for a cycle that's much fainter than the rest of its oscillation, so the count leaves out a few in a hundred for noise, and the tail of a tone that dies away.
 - **Not every rhythm can be separated.** Rhythms less than about an octave apart come out as one that beats. A rhythm that's too faint to make turning points stays inside the slower one.
-- **Clean up the samples first.** A huge marker for a missing value, such as 1e36, makes the rest count as rounding, and it's lost.
+- **Clean up the samples first.** Rounding is judged by the largest sample of all. So a huge marker for a missing value, such as 1e36, makes the rest count as rounding, and it's lost.
 - **Time and memory.** A million samples of white noise took 8 s and 600 MB. With the default noise, 100,000 took 16 s on four cores, and 150 MB.
 
 ## What's proved
@@ -85,7 +85,7 @@ The proofs assume the claims of Stet's own libraries. They say nothing about whi
 ## What's only tested
 - That a finite series with three or more turning points gets a result, and not a needless `:gave_up` or `:overflow`.
 - That known rhythms come out separately and from fast to slow, with the right frequencies and amplitudes, with and without noise. Where two neighbors share a rhythm, the test adds their amplitudes.
-- That the noise is as strong on a drift as on a level, and that a tone comes off the drift, for seven shapes of drift.
+- That seven shapes of drift leave the noise's strength within 10% of what it is on a level, and that a tone comes off each of them.
 - That across a silence, no oscillation swings beyond three times the series' range.
 - That a glitch or an edge at the end of a series doesn't make amplitudes run away.
 - That frequencies stay in their range, that they add up to the cycles of steady waves, rounded or not, and that a slip of the phase and its recovery don't count.
