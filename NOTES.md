@@ -1,17 +1,19 @@
 # Notes
 
 ## Open questions
-- **Should rule 8 count cycles that are far fainter than the rest of their oscillation?** We count the ground that the Hilbert phase gains, and it doesn't go around for those. So exp(−i/15) sin(2π i/18) counts about 6 cycles, though it crosses zero for 24 before it's lost in rounding. Counting them would change frequencies where the phase only goes forward.
+None.
 
 ## Rules that must always hold
 1. The oscillations and the trend add back to my series within rounding, with or without noise.
-2. An oscillation is marked clean only if its counts of turning points and zero crossings differ by at most one.
+2. An oscillation or a rhythm is marked clean only if its own counts of turning points and zero crossings differ by at most one.
 3. Extraction goes on until the remainder has too few turning points for envelopes, and then it stops. No series keeps it going forever.
 4. Rhythms that are well apart come out separately, from fast to slow, each with the frequency and amplitude that it has at each moment. With noise, neighboring oscillations may share one rhythm. This doesn't cover a rhythm that makes no turning points, and one with few samples to a cycle may shed a false one.
-5. I never get a NaN or an infinity. A series that can't be decomposed is refused, with the reason.
+5. I never get a NaN or an infinity. A series that can't be decomposed is refused, with the reason, and so is a decomposition or a list of groups that can't be gathered.
 6. The same series, options and seed give me the same answer.
 7. A drift doesn't make the added noise stronger.
-8. An oscillation's frequencies, added up and divided by the sample rate, count the cycles that it really goes through, and each stays between 0 and half the sample rate.
+8. An oscillation's frequencies, added up and divided by the sample rate, count the cycles that it really goes through, and each stays between 0 and half the sample rate. Cycles that are far fainter than the rest of their oscillation needn't be counted.
+9. When I gather, each oscillation goes into exactly one rhythm or the leftover, so the rhythms, the leftover and the trend add back to my series within rounding.
+10. Very large or small samples alone are no reason to refuse to gather, or to group differently.
 
 ## Other rules
 - Fewer than three turning points are too few for envelopes, so a single cycle stays in the trend.
@@ -24,3 +26,9 @@
 - A phase that slips backward and then makes up the ground hasn't advanced, so the frequency is 0 through both movements.
 - A phase that seems to slip by over a quarter of a turn in one sample has gone forward by the rest of the turn. What's beyond half a turn is counted in the next samples.
 - `:not_finite` names the first bad sample.
+- Gathering reads only the oscillations' values and the trend. Their frequencies, amplitudes and marks may be stale or missing.
+- A likeness is rounded once, at the end. So pairs that are equally alike tie, and an oscillation and a multiple of it reach a setting of 1.
+- A group that's all zeros is set aside even with no hiss, unless I listed it.
+- A rhythm of a single sample has a frequency of 0, and the size of that sample as its amplitude.
+- Only what I'd get back can be too large: a rhythm's values or amplitudes, or the leftover. A sum on the way to them can't.
+- A refusal to gather names the first fault, looking at the oscillations in order, then the trend, and then my groups as I listed them.
