@@ -1,0 +1,31 @@
+// A group of oscillations, and its share of the energy. Each group is kept at a scale of its own,
+// so that no square overflows or underflows, however far apart the groups are in size.
+
+import math
+import ../emd { Decomposition }
+import ../sifting/ripples
+import ./sums
+
+// The group's values are `scaled` times 2^exponent, and the largest of `scaled` is from 1/2 to 1 in
+// size, unless they're all zeros. `energy` is that of `scaled`.
+pub data Group { members: List<Int>, scaled: List<F64>, exponent: Exponent, energy: F64 }
+
+type Exponent = Int where -1200 <= it <= 1200
+
+pub fn Group.new(found: Decomposition, take members: List<Int>) -> Group {
+  sum = sums.add_up(found, members)
+  (_, exponent) = ripples.magnitude(sum.values).frexp()
+  scaled = sum.values.map(value => value.ldexp(-exponent))
+  energy = math.exact_dot(scaled, scaled)
+  Group { members, scaled, exponent: sum.exponent + exponent, energy }
+}
+
+// Returns each group's energy over the total, or zeros if there's no energy at all.
+pub fn shares(groups: [Group]) -> List<F64> {
+  // A group of zeros has no scale, and its exponent could hide tiny groups.
+  exponents = groups.filter_map(group => if group.energy > 0.0 { group.exponent } else { none })
+  top = exponents.max() else return List.filled(groups.size, 0.0)
+  energies = groups.map(group => group.energy.ldexp(2 * (group.exponent - top)))
+  total = math.exact_sum(energies)
+  energies.map(energy => energy / total)
+}

@@ -1,0 +1,32 @@
+// Adds oscillations up, sample by sample, without overflowing on the way.
+
+import ../emd { Decomposition }
+
+// The sum is each of `values` times 2^exponent, which may be too large for an F64.
+pub data Sum { values: List<F64>, exponent: Int } where 0 <= exponent <= headroom
+
+// No list has over 2^48 items, so this many halvings make room for any sum.
+const headroom = 64
+
+// Adds up the oscillations that have these numbers. They have to be finite.
+pub fn add_up(found: Decomposition, members: [Int]) -> Sum {
+  // Halving loses the last bits of the smallest floats, so it's only done when it's needed.
+  values = add_up_times(found, members, 1.0)
+  if values.all(value => value.is_finite()) { return Sum { values, exponent: 0 } }
+  Sum { values: add_up_times(found, members, (1.0).ldexp(-headroom)), exponent: headroom }
+}
+
+// Returns the sum's samples, with an infinity for any that's too large.
+pub fn Sum.samples(self) -> List<F64> {
+  if @exponent == 0 { @values } else { @values.map(value => value.ldexp(@exponent)) }
+}
+
+fn add_up_times(found: Decomposition, members: [Int], factor: F64) -> List<F64> {
+  var totals = List.filled(found.trend.size, 0.0)
+  for member in members {
+    values = found.oscillations[member].values
+    for i, edit total in totals { total += factor * values[i] }
+  }
+
+  totals
+}
