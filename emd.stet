@@ -1,4 +1,5 @@
-// Separates a signal into oscillations, from fast to slow, by empirical mode decomposition.
+// Separates a signal into oscillations, from fast to slow, by empirical mode decomposition, and
+// gathers those into rhythms.
 
 pub module
 
@@ -7,6 +8,9 @@ pub module
 must not panic
 
 import ./frequency/instantaneous
+import ./gathering/listing
+import ./gathering/refusals
+import ./gathering/rhythms
 import ./sifting/adding_back { adds_back }
 import ./sifting/definitions {
   is_all_trend, is_finite_series, is_first_not_finite, turning_points, zero_crossings,
@@ -18,6 +22,7 @@ import ./sifting/sift
 import ./sifting/stopping { were_all_needed }
 
 pub type Problem = extraction.Problem
+pub type Refusal = refusals.Refusal
 
 // For a number from outside your program, `Positive.of(x)` and `Count.of(n)` return none if it's
 // out of range.
@@ -57,6 +62,25 @@ pub data Oscillation {
 
 // The oscillations go from fast to slow. Every list has an item for each sample of the series.
 pub data Decomposition { oscillations: List<Oscillation>, trend: List<F64> }
+
+// The sum of some oscillations. Its frequency, amplitude and mark are measured from that sum, just
+// as an oscillation's are.
+pub data Rhythm {
+  // The numbers of its oscillations, from 0, in order.
+  members: List<Int>,
+  values: List<F64>,
+  frequency: List<F64>,
+  amplitude: List<F64>,
+  is_clean: Bool,
+  // The mean of its frequencies, weighted by its squared amplitudes.
+  typical_frequency: F64,
+  // Its energy over the total for all groups, including those that were set aside.
+  share: F64,
+}
+
+// The rhythms are ordered by their lowest members, which is from fast to slow. The leftover is the
+// sum of the oscillations that are in no rhythm.
+pub data Gathered { rhythms: List<Rhythm>, leftover: List<F64>, trend: List<F64> }
 
 // Separates evenly spaced samples into oscillations and a trend, which add back to them.
 pub fn decompose(series: [F64], options: Options = Options {}) -> Decomposition fails Problem
@@ -124,6 +148,16 @@ pub fn decompose_with_noise(
   })
 
   describe(parts, options.sample_rate)
+}
+
+// Makes a rhythm of each group of oscillation numbers, however faint, and sets the rest aside.
+pub fn gather_groups(found: Decomposition, sample_rate: Positive, groups: [List<Int>]) -> Gathered
+    fails Refusal uses nothing {
+  refusals.check_decomposition(found)
+  refusals.check_groups(groups, found.oscillations.size)
+  rhythms.gather(found, listing.with_unlisted(found, groups), sample_rate, (group, _) => {
+    if groups.any(listed => listed.has(group.members[0])) { group.measure() } else { none }
+  })
 }
 
 spec fn values_of(oscillations: [Oscillation]) -> [List<F64>] {

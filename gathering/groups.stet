@@ -1,14 +1,18 @@
-// A group of oscillations, and its share of the energy. Each group is kept at a scale of its own,
-// so that no square overflows or underflows, however far apart the groups are in size.
+// A group of oscillations, and what's measured from their sum. Each group is kept at a scale of its
+// own, so that no square overflows or underflows, however far apart the groups are in size.
 
 import math
 import ../emd { Decomposition }
+import ../frequency/instantaneous
 import ../sifting/ripples
 import ./sums
 
 // The group's values are `scaled` times 2^exponent, and the largest of `scaled` is from 1/2 to 1 in
 // size, unless they're all zeros. `energy` is that of `scaled`.
 pub data Group { members: List<Int>, scaled: List<F64>, exponent: Exponent, energy: F64 }
+
+// The frequencies are in cycles per sample. An amplitude that's too large is an infinity.
+pub data Measures { frequency: List<F64>, amplitude: List<F64>, typical_frequency: F64 }
 
 type Exponent = Int where -1200 <= it <= 1200
 
@@ -18,6 +22,23 @@ pub fn Group.new(found: Decomposition, take members: List<Int>) -> Group {
   scaled = sum.values.map(value => value.ldexp(-exponent))
   energy = math.exact_dot(scaled, scaled)
   Group { members, scaled, exponent: sum.exponent + exponent, energy }
+}
+
+pub fn Group.measure(self) -> Measures {
+  // Only a decomposition that's built by hand has oscillations too short for a phase to move.
+  instantaneous.Measures { frequency, amplitude } = if @scaled.size >= 2 {
+    instantaneous.measure(@scaled)
+  } else {
+    instantaneous.Measures {
+      frequency: @scaled.map(_ => 0.0),
+      amplitude: @scaled.map(x => x.abs()),
+    }
+  }
+
+  weights = amplitude.map(each => each * each)
+  total = math.sum(weights)
+  typical_frequency = if total > 0.0 { math.dot(frequency, weights) / total } else { 0.0 }
+  Measures { frequency, amplitude: amplitude.map(each => each.ldexp(@exponent)), typical_frequency }
 }
 
 // Returns each group's energy over the total, or zeros if there's no energy at all.

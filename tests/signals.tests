@@ -45,3 +45,11 @@ pub fn distance(a: [F64], b: [F64], margin: Size = 0) -> F64 {
   for i in margin..a.size - margin { largest = max(largest, (a[i] - b[i]).abs()) }
   largest
 }
+
+// Four seconds at 1000 Hz, of a rhythm that goes from 20 Hz to 60 Hz.
+pub fn chirp() -> List<F64> {
+  List.filled_by(4000, i => {
+    t = F64(i) / 1000.0
+    (tau * (20.0 * t + 5.0 * t * t)).sin()
+  })
+}

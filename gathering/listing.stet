@@ -1,0 +1,20 @@
+// Turns the groups that a caller listed into groups of all the oscillations.
+
+import ../emd { Decomposition }
+import ./groups { Group }
+
+// Each unlisted oscillation is a group by itself. They're all ordered by their lowest members.
+pub fn with_unlisted(found: Decomposition, listed: [List<Int>]) -> List<Group> {
+  var all = List<Group>()
+  for number in 0..found.oscillations.size {
+    members = if listed.first_where(group => group.has(number)) is some(group) {
+      group.sorted()
+    } else {
+      [number]
+    }
+
+    if members[0] == number { all.push(Group(found, members)) }
+  }
+
+  all
+}

@@ -1,0 +1,57 @@
+// Makes rhythms of some groups, and adds the others up as the leftover.
+
+import ../emd { Decomposition, Gathered, Rhythm }
+import ../sifting/shape
+import ./groups { Group, Measures }
+import ./refusals { Refusal, check_fits }
+import ./sums
+
+// `measure_if_kept` is given each group and its share, and returns none to set the group aside.
+// Measuring takes most of the time, so it's done at most once for a group.
+pub fn gather(
+  found: Decomposition,
+  all: [Group],
+  sample_rate: F64,
+  measure_if_kept: fn(Group, F64) -> Measures?,
+) -> Gathered fails Refusal {
+  shares = groups.shares(all)
+  var rhythms = List<Rhythm>()
+  for k, group in all {
+    measures = measure_if_kept(group, shares[k]) else continue
+    rhythms.push(describe(found, group.members, measures, shares[k], sample_rate))
+  }
+
+  numbers = List.filled_by(found.oscillations.size, number => number)
+  set_aside = numbers.filter(number => not rhythms.any(rhythm => rhythm.members.has(number)))
+  leftover = sums.add_up(found, set_aside).samples()
+  check_fits(leftover)
+  Gathered { rhythms, leftover, trend: found.trend }
+}
+
+fn describe(
+  found: Decomposition,
+  members: [Int],
+  take measures: Measures,
+  share: F64,
+  sample_rate: F64,
+) -> Rhythm fails Refusal {
+  // A group's scaled values may have lost those that are tiny beside its largest.
+  values = sums.add_up(found, members).samples()
+  frequency = measures.frequency.map(cycles => cycles * sample_rate)
+  typical_frequency = measures.typical_frequency * sample_rate
+  check_fits(values)
+  check_fits(frequency)
+  check_fits(measures.amplitude)
+  check_fits([typical_frequency, share])
+
+  is_clean = shape.is_clean(values)
+  Rhythm {
+    members,
+    values,
+    frequency,
+    amplitude: measures.amplitude,
+    is_clean,
+    typical_frequency,
+    share,
+  }
+}
