@@ -5,11 +5,12 @@ import math
 import ../emd { Decomposition }
 import ../frequency/instantaneous
 import ../sifting/ripples
+import ./likeness { Precise, sum_of_products }
 import ./sums
 
 // The group's values are `scaled` times 2^exponent, and the largest of `scaled` is from 1/2 to 1 in
 // size, unless they're all zeros. `energy` is that of `scaled`.
-pub data Group { members: List<Int>, scaled: List<F64>, exponent: Exponent, energy: F64 }
+pub data Group { members: List<Int>, scaled: List<F64>, exponent: Exponent, energy: Precise }
 
 // The frequencies are in cycles per sample. An amplitude that's too large is an infinity.
 pub data Measures { frequency: List<F64>, amplitude: List<F64>, typical_frequency: F64 }
@@ -20,8 +21,14 @@ pub fn Group.new(found: Decomposition, take members: List<Int>) -> Group {
   sum = sums.add_up(found, members)
   (_, exponent) = ripples.magnitude(sum.values).frexp()
   scaled = sum.values.map(value => value.ldexp(-exponent))
-  energy = math.exact_dot(scaled, scaled)
+  energy = sum_of_products(scaled, scaled)
   Group { members, scaled, exponent: sum.exponent + exponent, energy }
+}
+
+pub fn Group.likeness(self, other: Group) -> F64 {
+  require other.scaled.size == @scaled.size
+
+  likeness.from_sums(sum_of_products(@scaled, other.scaled), @energy, other.energy)
 }
 
 pub fn Group.measure(self) -> Measures {
@@ -44,9 +51,10 @@ pub fn Group.measure(self) -> Measures {
 // Returns each group's energy over the total, or zeros if there's no energy at all.
 pub fn shares(groups: [Group]) -> List<F64> {
   // A group of zeros has no scale, and its exponent could hide tiny groups.
-  exponents = groups.filter_map(group => if group.energy > 0.0 { group.exponent } else { none })
+  exponents =
+    groups.filter_map(group => if group.energy.high > 0.0 { group.exponent } else { none })
   top = exponents.max() else return List.filled(groups.size, 0.0)
-  energies = groups.map(group => group.energy.ldexp(2 * (group.exponent - top)))
+  energies = groups.map(group => group.energy.high.ldexp(2 * (group.exponent - top)))
   total = math.exact_sum(energies)
   energies.map(energy => energy / total)
 }

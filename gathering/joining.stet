@@ -1,0 +1,24 @@
+// Joins neighboring oscillations that are alike.
+
+import ../emd { Decomposition }
+import ./groups { Group }
+
+// Each oscillation starts as a group. While any neighbors' likeness reaches `least`, the likest are
+// joined, or the faster pair on a tie.
+pub fn join_alike(found: Decomposition, least: F64) -> List<Group> {
+  var all = List.filled_by(found.oscillations.size, number => Group(found, [number]))
+
+  // Item k is the likeness of groups k and k + 1.
+  var likenesses = List.filled_by(max(all.size - 1, 0), k => all[k].likeness(all[k + 1]))
+  while likenesses.find_max_by(each => each) is some(k) and likenesses[k] >= least {
+    joined = Group(found, all[k].members + all[k + 1].members)
+    all[k] = joined
+    _ = all.remove(k + 1)
+
+    _ = likenesses.remove(k)
+    if k > 0 { likenesses[k - 1] = all[k - 1].likeness(all[k]) }
+    if k < likenesses.size { likenesses[k] = all[k].likeness(all[k + 1]) }
+  }
+
+  all
+}
