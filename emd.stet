@@ -8,6 +8,7 @@ pub module
 must not panic
 
 import ./frequency/instantaneous
+import ./gathering/joining
 import ./gathering/listing
 import ./gathering/refusals
 import ./gathering/rhythms
@@ -24,10 +25,13 @@ import ./sifting/stopping { were_all_needed }
 pub type Problem = extraction.Problem
 pub type Refusal = refusals.Refusal
 
-// For a number from outside your program, `Positive.of(x)` and `Count.of(n)` return none if it's
-// out of range.
+// For a number from outside your program, `Positive.of(x)`, `Count.of(n)` and so on return none if
+// it's out of range.
 pub type Positive = F64 where it > 0.0 and it.is_finite()
 pub type Count = Int where it >= 1
+pub type Likeness = F64 where it > 0.0 and it <= 1.0
+pub type Share = F64 where it >= 0.0 and it <= 1.0
+pub type Hiss = F64 where it >= 0.0 and it.is_finite()
 
 pub data Options {
   // Samples per unit of time. Frequencies are in cycles per that unit.
@@ -49,6 +53,17 @@ pub data Noise {
   // being sifted. Its trend doesn't count.
   strength: Positive = 0.2,
   seed: Int = 0,
+}
+
+pub data Gathering {
+  // Neighbors are joined while they're at least this alike. Two groups' likeness is the sum of
+  // their products, over the square root of the product of their energies.
+  likeness: Likeness = 0.2,
+  // A group with less than this share of the energy is set aside.
+  least_share: Share = 0.001,
+  // The standard deviation of the white noise in the samples. A group that it could have made is
+  // set aside.
+  hiss: Hiss = 0.0,
 }
 
 pub data Oscillation {
@@ -148,6 +163,22 @@ pub fn decompose_with_noise(
   })
 
   describe(parts, options.sample_rate)
+}
+
+// Joins neighboring oscillations that are alike into rhythms, and sets aside those that are faint
+// or could be hiss. The rhythms, the leftover and the trend add back to the series.
+pub fn gather(
+  found: Decomposition,
+  sample_rate: Positive,
+  settings: Gathering = Gathering {},
+) -> Gathered fails Refusal uses nothing {
+  refusals.check_decomposition(found)
+  joined = joining.join_alike(found, settings.likeness)
+  rhythms.gather(found, joined, sample_rate, (group, share) => {
+    if share < settings.least_share { return none }
+    measures = group.measure()
+    if group.could_be_hiss(measures, settings.hiss) { none } else { measures }
+  })
 }
 
 // Makes a rhythm of each group of oscillation numbers, however faint, and sets the rest aside.

@@ -48,6 +48,15 @@ pub fn Group.measure(self) -> Measures {
   Measures { frequency, amplitude: amplitude.map(each => each.ldexp(@exponent)), typical_frequency }
 }
 
+// Whether white noise with a standard deviation of `hiss` could have made the group.
+pub fn Group.could_be_hiss(self, measures: Measures, hiss: F64) -> Bool {
+  cycles = measures.typical_frequency * F64(@scaled.size)
+
+  // If this overflows or underflows, it's so far from the energy that the answer is still right.
+  scaled_hiss = hiss.ldexp(-@exponent)
+  @energy.high <= scaled_hiss * scaled_hiss * (3.0 * cycles + 30.0)
+}
+
 // Returns each group's energy over the total, or zeros if there's no energy at all.
 pub fn shares(groups: [Group]) -> List<F64> {
   // A group of zeros has no scale, and its exponent could hide tiny groups.

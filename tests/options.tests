@@ -1,12 +1,13 @@
 // The settings of README.md's tables, as a caller sees them.
 
-import emd { Count, Noise, Options, Positive, Problem }
+import emd { Count, Gathering, Hiss, Likeness, Noise, Options, Positive, Problem, Share }
 import ./signals { distance, plus, tone, white_noise }
 
 test "the defaults are those of the README" {
   expect Options {}
     == Options { sample_rate: 1.0, tolerance: 0.02, max_sifts: 1000, give_up_after: 100 }
   expect Noise {} == Noise { pairs: 50, strength: 0.2, seed: 0 }
+  expect Gathering {} == Gathering { likeness: 0.2, least_share: 0.001, hiss: 0.0 }
 }
 
 test "a call without settings uses the defaults" {
@@ -20,6 +21,21 @@ test "a setting has to be finite and above zero" {
   for good in [5e-324, F64.max_value()] { expect Positive.of(good) is not none }
   for bad in [0, -1] { expect Count.of(bad) is none }
   for good in [1, Int.max_value()] { expect Count.of(good) is not none }
+}
+
+test "each setting for gathering has its own range" {
+  for bad in [-5e-324, F64.infinity(), F64.nan()] {
+    expect Likeness.of(bad) is none and Share.of(bad) is none and Hiss.of(bad) is none
+  }
+
+  for good in [5e-324, 1.0] {
+    expect Likeness.of(good) is not none and Share.of(good) is not none
+  }
+
+  above_one = (1.0).nextafter(2.0)
+  expect Likeness.of(above_one) is none and Share.of(above_one) is none
+  expect Likeness.of(0.0) is none and Share.of(0.0) is not none
+  expect Hiss.of(0.0) is not none and Hiss.of(F64.max_value()) is not none
 }
 
 test "a caller's smaller tolerance separates close tones better" {
