@@ -1,4 +1,4 @@
-// Decomposes long series, on real threads, and checks the rules that a user relies on.
+// Decomposes and gathers long series, on real threads, and checks the rules that a user relies on.
 
 import emd
 import random
@@ -18,13 +18,38 @@ fn check(name: Str, series: [F64], found: emd.Decomposition) {
   }
 }
 
+fn check_gathering(
+  series: [F64],
+  found: emd.Decomposition,
+  settings: emd.Gathering,
+  allowed: Duration,
+) {
+  start = Clock.monotonic()
+  gathered = emd.gather(found, 1.0, settings)
+  took = Clock.monotonic() - start
+
+  var worst = 0.0
+  for i, value in series {
+    var total = gathered.trend[i] + gathered.leftover[i]
+    for rhythm in gathered.rhythms { total += rhythm.values[i] }
+    worst = max(worst, (total - value).abs())
+  }
+
+  Console.print("{gathered.rhythms.size} rhythms in {took}, which add back within {worst}")
+  if not (worst < 1e-12) { panic("the rhythms don't add back") }
+  if took > allowed { panic("gathering took longer than decomposing, which took {allowed}") }
+}
+
 fn main() {
   var rng = random.new(1), series = List<F64>()
   for _ in 0..1_000_000 { series.push(rng.normal()) }
 
+  start = Clock.monotonic()
   plain = emd.decompose(series)
+  took = Clock.monotonic() - start
   check("a million samples", series, plain)
   if not plain.oscillations.all(each => each.is_clean) { panic("an oscillation isn't clean") }
+  check_gathering(series, plain, emd.Gathering {}, took)
 
   (part, noise) = (series[..10_000], emd.Noise { pairs: 20 })
   assisted = emd.decompose_with_noise(part, noise)
