@@ -8,6 +8,7 @@ pub module
 must not panic
 
 import ./frequency/instantaneous
+import ./gathering/terms { has_right_mark, is_finite_rhythm, is_whole_and_finite }
 import ./gathering/joining
 import ./gathering/listing
 import ./gathering/refusals
@@ -172,6 +173,17 @@ pub fn gather(
   sample_rate: Positive,
   settings: Gathering = Gathering {},
 ) -> Gathered fails Refusal uses nothing {
+  claim if succeeds {
+    every rhythm in result.rhythms { has_right_mark(rhythm) }
+  }
+
+  claim if succeeds { is_all_finite(result, found.trend.size) }
+  claim if succeeds { identical(result.trend, found.trend) }
+  claim is_whole_and_finite(found)
+    != (fails :wrong_length(_) or fails :values_not_finite(_) or fails :trend_not_finite)
+  claim terminates
+  claim never panics except ["deep recursion"]
+
   refusals.check_decomposition(found)
   joined = joining.join_alike(found, settings.likeness)
   rhythms.gather(found, joined, sample_rate, (group, share) => {
@@ -184,6 +196,17 @@ pub fn gather(
 // Makes a rhythm of each group of oscillation numbers, however faint, and sets the rest aside.
 pub fn gather_groups(found: Decomposition, sample_rate: Positive, groups: [List<Int>]) -> Gathered
     fails Refusal uses nothing {
+  claim if succeeds {
+    every rhythm in result.rhythms { has_right_mark(rhythm) }
+  }
+
+  claim if succeeds { is_all_finite(result, found.trend.size) }
+  claim if succeeds { identical(result.trend, found.trend) }
+  claim is_whole_and_finite(found)
+    != (fails :wrong_length(_) or fails :values_not_finite(_) or fails :trend_not_finite)
+  claim terminates
+  claim never panics except ["deep recursion"]
+
   refusals.check_decomposition(found)
   refusals.check_groups(groups, found.oscillations.size)
   rhythms.gather(found, listing.with_unlisted(found, groups), sample_rate, (group, _) => {
@@ -207,6 +230,12 @@ spec fn has_finite_samples(found: Decomposition, size: Int) -> Bool {
       and is_finite_series(each.amplitude, size)
       and is_finite_series(each.frequency, size)
   }
+}
+
+spec fn is_all_finite(gathered: Gathered, size: Int) -> Bool {
+  is_finite_series(gathered.trend, size)
+    and is_finite_series(gathered.leftover, size)
+    and every rhythm in gathered.rhythms { is_finite_rhythm(rhythm, size) }
 }
 
 fn Options.settings(self) -> sift.Settings {

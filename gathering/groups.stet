@@ -5,6 +5,7 @@ import math
 import ../emd { Decomposition }
 import ../frequency/instantaneous
 import ../sifting/ripples
+import ./terms { are_in_range, is_whole_and_finite }
 import ./likeness { Precise, sum_of_products }
 import ./sums
 
@@ -18,11 +19,20 @@ pub data Measures { frequency: List<F64>, amplitude: List<F64>, typical_frequenc
 type Exponent = Int where -1200 <= it <= 1200
 
 pub fn Group.new(found: Decomposition, take members: List<Int>) -> Group {
+  proved require is_whole_and_finite(found), are_in_range(members, found.oscillations.size)
+  claim result.members == old members and result.scaled.size == found.trend.size
+
   sum = sums.add_up(found, members)
   (_, exponent) = ripples.magnitude(sum.values).frexp()
   scaled = sum.values.map(value => value.ldexp(-exponent))
   energy = sum_of_products(scaled, scaled)
   Group { members, scaled, exponent: sum.exponent + exponent, energy }
+}
+
+pub spec fn Group.is_from(self, found: Decomposition) -> Bool {
+  @members.size > 0
+    and are_in_range(@members, found.oscillations.size)
+    and @scaled.size == found.trend.size
 }
 
 pub fn Group.likeness(self, other: Group) -> F64 {
@@ -32,6 +42,8 @@ pub fn Group.likeness(self, other: Group) -> F64 {
 }
 
 pub fn Group.measure(self) -> Measures {
+  claim result.frequency.size == @scaled.size and result.amplitude.size == @scaled.size
+
   // Only a decomposition that's built by hand has oscillations too short for a phase to move.
   instantaneous.Measures { frequency, amplitude } = if @scaled.size >= 2 {
     instantaneous.measure(@scaled)

@@ -1,6 +1,7 @@
 // What can't be gathered, and why.
 
 import ../emd { Decomposition }
+import ./terms { are_in_range, is_whole_and_finite }
 
 pub type Refusal =
   | wrong_length(Int)       // This oscillation's values differ in length from the trend.
@@ -26,6 +27,8 @@ pub Refusal is Shown {
 }
 
 pub fn check_decomposition(found: Decomposition) fails Refusal {
+  claim succeeds == is_whole_and_finite(found)
+
   for number, oscillation in found.oscillations {
     if oscillation.values.size != found.trend.size { fail :wrong_length(number) }
     if not is_finite(oscillation.values) { fail :values_not_finite(number) }
@@ -36,6 +39,10 @@ pub fn check_decomposition(found: Decomposition) fails Refusal {
 
 // `count` is the number of oscillations.
 pub fn check_groups(groups: [List<Int>], count: Size) fails Refusal {
+  claim if succeeds {
+    every group in groups { are_in_range(group, count) }
+  }
+
   var is_listed = List.filled(count, false)
   for index, group in groups {
     if group.is_empty() { fail :empty_group(index) }

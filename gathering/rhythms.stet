@@ -1,7 +1,9 @@
 // Makes rhythms of some groups, and adds the others up as the leftover.
 
 import ../emd { Decomposition, Gathered, Rhythm }
+import ../sifting/definitions { is_finite_series }
 import ../sifting/shape
+import ./terms { are_in_range, has_right_mark, is_finite_rhythm, is_whole_and_finite }
 import ./groups { Group, Measures }
 import ./refusals { Refusal, check_fits }
 import ./sums
@@ -14,6 +16,16 @@ pub fn gather(
   sample_rate: F64,
   measure_if_kept: fn(Group, F64) -> Measures?,
 ) -> Gathered fails Refusal {
+  proved require is_whole_and_finite(found), every group in all { group.is_from(found) }
+  claim if succeeds {
+    every rhythm in result.rhythms {
+      is_finite_rhythm(rhythm, found.trend.size) and has_right_mark(rhythm)
+    }
+  }
+
+  claim if succeeds { is_finite_series(result.leftover, found.trend.size) }
+  claim if succeeds { identical(result.trend, found.trend) } else { fails :overflow }
+
   shares = groups.shares(all)
   var rhythms = List<Rhythm>()
   for k, group in all {
@@ -35,6 +47,15 @@ fn describe(
   share: F64,
   sample_rate: F64,
 ) -> Rhythm fails Refusal {
+  proved require is_whole_and_finite(found), are_in_range(members, found.oscillations.size)
+  proved require measures.frequency.size == found.trend.size
+  proved require measures.amplitude.size == found.trend.size
+  claim if succeeds {
+    is_finite_rhythm(result, found.trend.size) and has_right_mark(result)
+  }
+
+  claim if succeeds { result.members == members } else { fails :overflow }
+
   // A group's scaled values may have lost those that are tiny beside its largest.
   values = sums.add_up(found, members).samples()
   frequency = measures.frequency.map(cycles => cycles * sample_rate)

@@ -1,6 +1,7 @@
 // Adds oscillations up, sample by sample, without overflowing on the way.
 
 import ../emd { Decomposition }
+import ./terms { are_in_range, is_whole_and_finite }
 
 // The sum is each of `values` times 2^exponent, which may be too large for an F64.
 pub data Sum { values: List<F64>, exponent: Int } where 0 <= exponent <= headroom
@@ -8,8 +9,11 @@ pub data Sum { values: List<F64>, exponent: Int } where 0 <= exponent <= headroo
 // No list has over 2^48 items, so this many halvings make room for any sum.
 const headroom = 64
 
-// Adds up the oscillations that have these numbers. They have to be finite.
+// Adds up the oscillations that have these numbers.
 pub fn add_up(found: Decomposition, members: [Int]) -> Sum {
+  proved require is_whole_and_finite(found), are_in_range(members, found.oscillations.size)
+  claim result.values.size == found.trend.size
+
   // Halving loses the last bits of the smallest floats, so it's only done when it's needed.
   values = add_up_times(found, members, 1.0)
   if values.all(value => value.is_finite()) { return Sum { values, exponent: 0 } }
@@ -22,6 +26,9 @@ pub fn Sum.samples(self) -> List<F64> {
 }
 
 fn add_up_times(found: Decomposition, members: [Int], factor: F64) -> List<F64> {
+  proved require is_whole_and_finite(found), are_in_range(members, found.oscillations.size)
+  claim result.size == found.trend.size
+
   var totals = List.filled(found.trend.size, 0.0)
   for member in members {
     values = found.oscillations[member].values

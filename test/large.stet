@@ -37,7 +37,9 @@ fn check_gathering(
 
   Console.print("{gathered.rhythms.size} rhythms in {took}, which add back within {worst}")
   if not (worst < 1e-12) { panic("the rhythms don't add back") }
-  if took > allowed { panic("gathering took longer than decomposing, which took {allowed}") }
+  if took > allowed {
+    panic("gathering took longer than decomposing, which took {allowed}")
+  }
 }
 
 fn main() {
