@@ -8,7 +8,9 @@ pub module
 must not panic
 
 import ./frequency/instantaneous
-import ./gathering/terms { has_right_mark, is_finite_rhythm, is_whole_and_finite }
+import ./gathering/terms {
+  are_listed_once, has_right_mark, is_finite_rhythm, is_whole_and_finite, uses_each_once,
+}
 import ./gathering/joining
 import ./gathering/listing
 import ./gathering/refusals
@@ -177,10 +179,12 @@ pub fn gather(
     every rhythm in result.rhythms { has_right_mark(rhythm) }
   }
 
+  claim if succeeds { uses_each_once(result, found) }
   claim if succeeds { is_all_finite(result, found.trend.size) }
   claim if succeeds { identical(result.trend, found.trend) }
   claim is_whole_and_finite(found)
     != (fails :wrong_length(_) or fails :values_not_finite(_) or fails :trend_not_finite)
+  claim if is_whole_and_finite(found) { succeeds or fails :overflow }
   claim terminates
   claim never panics except ["deep recursion"]
 
@@ -200,10 +204,13 @@ pub fn gather_groups(found: Decomposition, sample_rate: Positive, groups: [List<
     every rhythm in result.rhythms { has_right_mark(rhythm) }
   }
 
+  claim if succeeds { uses_each_once(result, found) }
   claim if succeeds { is_all_finite(result, found.trend.size) }
   claim if succeeds { identical(result.trend, found.trend) }
   claim is_whole_and_finite(found)
     != (fails :wrong_length(_) or fails :values_not_finite(_) or fails :trend_not_finite)
+  claim (fails :empty_group(_) or fails :out_of_range(_) or fails :listed_twice(_))
+    == (is_whole_and_finite(found) and not are_listed_once(groups, found.oscillations.size))
   claim terminates
   claim never panics except ["deep recursion"]
 

@@ -5,7 +5,7 @@ import math
 import ../emd { Decomposition }
 import ../frequency/instantaneous
 import ../sifting/ripples
-import ./terms { are_in_range, is_whole_and_finite }
+import ./terms { are_in_range, comes_before, is_group, is_whole_and_finite }
 import ./likeness { Precise, sum_of_products }
 import ./sums
 
@@ -30,9 +30,13 @@ pub fn Group.new(found: Decomposition, take members: List<Int>) -> Group {
 }
 
 pub spec fn Group.is_from(self, found: Decomposition) -> Bool {
-  @members.size > 0
-    and are_in_range(@members, found.oscillations.size)
-    and @scaled.size == found.trend.size
+  is_group(@members, found.oscillations.size) and @scaled.size == found.trend.size
+}
+
+pub spec fn are_in_order(groups: [Group]) -> Bool {
+  every later in 0..groups.size {
+    every earlier in 0..later { comes_before(groups[earlier].members, groups[later].members) }
+  }
 }
 
 pub fn Group.likeness(self, other: Group) -> F64 {

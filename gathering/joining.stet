@@ -2,13 +2,14 @@
 
 import ../emd { Decomposition }
 import ./terms { is_whole_and_finite }
-import ./groups { Group }
+import ./groups { Group, are_in_order }
 
 // Each oscillation starts as a group. While any neighbors' likeness reaches `least`, the likest are
 // joined, or the faster pair on a tie.
 pub fn join_alike(found: Decomposition, least: F64) -> List<Group> {
   proved require is_whole_and_finite(found)
   claim every group in result { group.is_from(found) }
+  claim are_in_order(result)
 
   var all = List.filled_by(found.oscillations.size, number => Group(found, [number]))
 
@@ -17,6 +18,7 @@ pub fn join_alike(found: Decomposition, least: F64) -> List<Group> {
   while likenesses.find_max_by(each => each) is some(k) and likenesses[k] >= least {
     invariant likenesses.size == max(all.size - 1, 0)
     invariant every group in all { group.is_from(found) }
+    invariant follow_each_other(all)
     decreases all.size
 
     joined = Group(found, all[k].members + all[k + 1].members)
@@ -29,4 +31,15 @@ pub fn join_alike(found: Decomposition, least: F64) -> List<Group> {
   }
 
   all
+}
+
+// Every member of a group is below every member of a later one.
+spec fn follow_each_other(all: [Group]) -> Bool {
+  every later in 0..all.size {
+    every earlier in 0..later {
+      every a in all[earlier].members {
+        every b in all[later].members { a < b }
+      }
+    }
+  }
 }

@@ -1,7 +1,7 @@
 // What can't be gathered, and why.
 
 import ../emd { Decomposition }
-import ./terms { are_in_range, is_whole_and_finite }
+import ./terms { are_listed_once, is_whole_and_finite }
 
 pub type Refusal =
   | wrong_length(Int)       // This oscillation's values differ in length from the trend.
@@ -39,14 +39,28 @@ pub fn check_decomposition(found: Decomposition) fails Refusal {
 
 // `count` is the number of oscillations.
 pub fn check_groups(groups: [List<Int>], count: Size) fails Refusal {
-  claim if succeeds {
-    every group in groups { are_in_range(group, count) }
-  }
+  claim succeeds == are_listed_once(groups, count)
 
   var is_listed = List.filled(count, false)
   for index, group in groups {
+    invariant is_listed.size == count and are_listed_once(groups[..index], count)
+    invariant every n in 0..count {
+      is_listed[n] == any b in 0..index { groups[b].has(n) }
+    }
+
     if group.is_empty() { fail :empty_group(index) }
-    for number in group {
+    for at, number in group {
+      invariant is_listed.size == count
+      invariant every n in 0..count {
+        is_listed[n] == (group[..at].has(n) or any b in 0..index { groups[b].has(n) })
+      }
+
+      invariant every i in 0..at {
+        0 <= group[i] < count
+          and not group[..i].has(group[i])
+          and every b in 0..index { not groups[b].has(group[i]) }
+      }
+
       if not (0 <= number < count) { fail :out_of_range(number) }
       if is_listed[number] { fail :listed_twice(number) }
       is_listed[number] = true

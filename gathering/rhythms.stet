@@ -3,8 +3,11 @@
 import ../emd { Decomposition, Gathered, Rhythm }
 import ../sifting/definitions { is_finite_series }
 import ../sifting/shape
-import ./terms { are_in_range, has_right_mark, is_finite_rhythm, is_whole_and_finite }
-import ./groups { Group, Measures }
+import ./terms {
+  are_apart, are_in_range, comes_before, has_right_mark, in_no_rhythm, is_finite_rhythm, is_sum_of,
+  is_whole_and_finite, uses_each_once,
+}
+import ./groups { Group, Measures, are_in_order }
 import ./refusals { Refusal, check_fits }
 import ./sums
 
@@ -17,6 +20,8 @@ pub fn gather(
   measure_if_kept: fn(Group, F64) -> Measures?,
 ) -> Gathered fails Refusal {
   proved require is_whole_and_finite(found), every group in all { group.is_from(found) }
+  proved require are_in_order(all)
+  claim if succeeds { uses_each_once(result, found) }
   claim if succeeds {
     every rhythm in result.rhythms {
       is_finite_rhythm(rhythm, found.trend.size) and has_right_mark(rhythm)
@@ -29,12 +34,19 @@ pub fn gather(
   shares = groups.shares(all)
   var rhythms = List<Rhythm>()
   for k, group in all {
+    invariant are_apart(rhythms, found.oscillations.size)
+    invariant every rhythm in rhythms {
+      is_sum_of(rhythm.values, found, rhythm.members)
+        and every later in k..all.size { comes_before(rhythm.members, all[later].members) }
+    }
+
     measures = measure_if_kept(group, shares[k]) else continue
     rhythms.push(describe(found, group.members, measures, shares[k], sample_rate))
   }
 
   numbers = List.filled_by(found.oscillations.size, number => number)
   set_aside = numbers.filter(number => not rhythms.any(rhythm => rhythm.members.has(number)))
+  prove set_aside == in_no_rhythm(rhythms, found.oscillations.size)
   leftover = sums.add_up(found, set_aside).samples()
   check_fits(leftover)
   Gathered { rhythms, leftover, trend: found.trend }
@@ -54,6 +66,7 @@ fn describe(
     is_finite_rhythm(result, found.trend.size) and has_right_mark(result)
   }
 
+  claim if succeeds { is_sum_of(result.values, found, members) }
   claim if succeeds { result.members == members } else { fails :overflow }
 
   // A group's scaled values may have lost those that are tiny beside its largest.

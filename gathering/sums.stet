@@ -1,7 +1,7 @@
 // Adds oscillations up, sample by sample, without overflowing on the way.
 
 import ../emd { Decomposition }
-import ./terms { are_in_range, is_whole_and_finite }
+import ./terms { are_in_range, is_sum_of, is_whole_and_finite, sum_at }
 
 // The sum is each of `values` times 2^exponent, which may be too large for an F64.
 pub data Sum { values: List<F64>, exponent: Int } where 0 <= exponent <= headroom
@@ -12,7 +12,7 @@ const headroom = 64
 // Adds up the oscillations that have these numbers.
 pub fn add_up(found: Decomposition, members: [Int]) -> Sum {
   proved require is_whole_and_finite(found), are_in_range(members, found.oscillations.size)
-  claim result.values.size == found.trend.size
+  claim result.values.size == found.trend.size and is_sum_of(result.samples(), found, members)
 
   // Halving loses the last bits of the smallest floats, so it's only done when it's needed.
   values = add_up_times(found, members, 1.0)
@@ -28,12 +28,38 @@ pub fn Sum.samples(self) -> List<F64> {
 fn add_up_times(found: Decomposition, members: [Int], factor: F64) -> List<F64> {
   proved require is_whole_and_finite(found), are_in_range(members, found.oscillations.size)
   claim result.size == found.trend.size
+  claim if factor == 1.0 {
+    every i, total in result { identical(total, sum_at(found, members, i)) }
+  }
 
   var totals = List.filled(found.trend.size, 0.0)
-  for member in members {
+  for k, member in members {
+    invariant totals.size == found.trend.size
+    invariant if factor == 1.0 {
+      every i, total in totals { identical(total, sum_at(found, members[..k], i)) }
+    }
+
     values = found.oscillations[member].values
-    for i, edit total in totals { total += factor * values[i] }
+    spec before = totals
+    for i, edit total in totals {
+      invariant every j in 0..i { identical(totals[j], before[j] + factor * values[j]) }
+
+      total += factor * values[i]
+    }
+
+    prove every i in 0..totals.size { identical(1.0 * values[i], values[i]) } by {
+      times_one(values[i])
+    }
+
+    prove every i in 0..totals.size {
+      identical(sum_at(found, members[..k + 1], i), sum_at(found, members[..k], i) + values[i])
+    }
   }
 
   totals
+}
+
+proof fn times_one(value: F64) {
+  require value.is_finite()
+  claim identical(1.0 * value, value)
 }
