@@ -5,9 +5,9 @@ import math
 import ../emd { Decomposition }
 import ../frequency/instantaneous
 import ../sifting/ripples
-import ./terms { are_in_range, comes_before, is_group, is_whole_and_finite }
 import ./likeness { Precise, sum_of_products }
 import ./sums
+import ./terms { are_in_range, comes_before, is_group, is_whole_and_finite }
 
 // The group's values are `scaled` times 2^exponent, and the largest of `scaled` is from 1/2 to 1 in
 // size, unless they're all zeros. `energy` is that of `scaled`.

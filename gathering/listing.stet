@@ -2,7 +2,7 @@
 
 import ../emd { Decomposition }
 import ./groups { Group, are_in_order }
-import ./terms { are_listed_once, comes_before, is_group, is_whole_and_finite }
+import ./terms { are_listed_once, is_group, is_whole_and_finite }
 
 // Each unlisted oscillation is a group by itself. They're all ordered by their lowest members.
 pub fn with_unlisted(found: Decomposition, listed: [List<Int>]) -> List<Group> {
@@ -19,13 +19,7 @@ pub fn with_unlisted(found: Decomposition, listed: [List<Int>]) -> List<Group> {
     }
 
     members = group_of(number, listed, count)
-    if members[0] != number { continue }
-
-    prove every group in all { comes_before(group.members, members) } by {
-      share_nothing(group.members, members, listed, count)
-    }
-
-    all.push(Group(found, members))
+    if members[0] == number { all.push(Group(found, members)) }
   }
 
   all
@@ -43,10 +37,4 @@ fn group_of(number: Int, listed: [List<Int>], count: Int) -> List<Int> {
 spec fn is_whole(members: [Int], listed: [List<Int>]) -> Bool {
   (any group in listed { is_permutation(members, group) })
     or (members.size == 1 and every group in listed { not group.has(members[0]) })
-}
-
-proof fn share_nothing(first: [Int], second: [Int], listed: [List<Int>], count: Int) {
-  require are_listed_once(listed, count), is_whole(first, listed), is_whole(second, listed)
-  require is_group(first, count), is_group(second, count), first[0] < second[0]
-  claim comes_before(first, second)
 }

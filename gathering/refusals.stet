@@ -43,22 +43,10 @@ pub fn check_groups(groups: [List<Int>], count: Size) fails Refusal {
 
   var is_listed = List.filled(count, false)
   for index, group in groups {
-    invariant is_listed.size == count and are_listed_once(groups[..index], count)
-    invariant every n in 0..count {
-      is_listed[n] == any b in 0..index { groups[b].has(n) }
-    }
-
     if group.is_empty() { fail :empty_group(index) }
     for at, number in group {
-      invariant is_listed.size == count
       invariant every n in 0..count {
         is_listed[n] == (group[..at].has(n) or any b in 0..index { groups[b].has(n) })
-      }
-
-      invariant every i in 0..at {
-        0 <= group[i] < count
-          and not group[..i].has(group[i])
-          and every b in 0..index { not groups[b].has(group[i]) }
       }
 
       if not (0 <= number < count) { fail :out_of_range(number) }

@@ -3,13 +3,13 @@
 import ../emd { Decomposition, Gathered, Rhythm }
 import ../sifting/definitions { is_finite_series }
 import ../sifting/shape
+import ./groups { Group, Measures, are_in_order }
+import ./refusals { Refusal, check_fits }
+import ./sums
 import ./terms {
   are_apart, are_in_range, comes_before, has_right_mark, in_no_rhythm, is_finite_rhythm, is_sum_of,
   is_whole_and_finite, uses_each_once,
 }
-import ./groups { Group, Measures, are_in_order }
-import ./refusals { Refusal, check_fits }
-import ./sums
 
 // `measure_if_kept` is given each group and its share, and returns none to set the group aside.
 // Measuring takes most of the time, so it's done at most once for a group.

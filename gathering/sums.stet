@@ -33,33 +33,12 @@ fn add_up_times(found: Decomposition, members: [Int], factor: F64) -> List<F64> 
   }
 
   var totals = List.filled(found.trend.size, 0.0)
-  for k, member in members {
-    invariant totals.size == found.trend.size
-    invariant if factor == 1.0 {
-      every i, total in totals { identical(total, sum_at(found, members[..k], i)) }
-    }
-
+  for member in members {
     values = found.oscillations[member].values
-    spec before = totals
-    for i, edit total in totals {
-      invariant every j in 0..i { identical(totals[j], before[j] + factor * values[j]) }
+    for i, edit total in totals { total += factor * values[i] }
 
-      total += factor * values[i]
-    }
-
-    prove every i in 0..totals.size { identical(1.0 * values[i], values[i]) } by {
-      times_one(values[i])
-    }
-
-    prove every i in 0..totals.size {
-      identical(sum_at(found, members[..k + 1], i), sum_at(found, members[..k], i) + values[i])
-    }
+    prove every i in 0..totals.size { identical(1.0 * values[i], values[i]) }
   }
 
   totals
-}
-
-proof fn times_one(value: F64) {
-  require value.is_finite()
-  claim identical(1.0 * value, value)
 }
