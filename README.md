@@ -1,7 +1,7 @@
 # emd
 A Stet package that separates a signal into oscillations, from fast to slow, by empirical mode decomposition. It suits rhythms that speed up and slow down too much for a fixed frequency to describe them.
 
-It draws spline envelopes through the peaks and troughs, and subtracts their average until one clean oscillation remains. It removes that and starts again, until what's left has fewer than three turning points. You get each oscillation with its frequency and amplitude at every sample, and the leftover trend.
+It draws spline envelopes through the peaks and troughs, and subtracts their average until one clean oscillation remains. It removes that and starts again, until what's left has fewer than three turning points. You get each oscillation with its frequency and amplitude at every sample, and the trend. You can then gather the oscillations into whole rhythms, and set the rest aside.
 
 ## Using it
 Add the package to your project with `stet add PATH/TO/THIS/FOLDER signals/emd`, and then:
@@ -24,10 +24,17 @@ fn main() {
 
   assisted = emd.decompose_with_noise(series, emd.Noise { seed: 7 }, options)
   Console.print("{assisted.oscillations.size} oscillations with noise")
+
+  // Noise spreads a rhythm over several oscillations, and gathering puts it back together.
+  gathered = emd.gather(assisted, 1000.0)
+  for rhythm in gathered.rhythms {
+    // 40 Hz and then 3 Hz, each with 0.5 of the energy
+    Console.print("{rhythm.typical_frequency.to_fixed(0)} Hz, {rhythm.share.to_fixed(1)}")
+  }
 }
 ```
 
-demo/main.stet is a longer example. The samples have to be evenly spaced. Both calls return a `Decomposition`, which has a `trend` and a list of `oscillations`. That list is empty if the series has fewer than three turning points.
+demo/main.stet is a longer example. The samples have to be evenly spaced. `decompose` and `decompose_with_noise` return a `Decomposition`, which has a `trend` and a list of `oscillations`. That list is empty if the series has fewer than three turning points.
 
 | An oscillation's | Is |
 |-|-|
@@ -51,20 +58,55 @@ demo/main.stet is a longer example. The samples have to be evenly spaced. Both c
 
 Every setting but the seed has to be finite and above zero, and building an `Options` or a `Noise` with one that isn't is a panic. Test a number from outside your program with `emd.Positive.of(x)` or `emd.Count.of(n)`.
 
-A call fails with an `emd.Problem`: `:not_finite(index)` for a NaN or an infinity, `:overflow` if a result is too large for an F64, or `:gave_up(count)`.
+Decomposing fails with an `emd.Problem`: `:not_finite(index)` for a NaN or an infinity, `:overflow` if a result is too large for an F64, or `:gave_up(count)`.
+
+## Gathering rhythms
+`emd.gather(found, sample_rate, emd.Gathering { … })` takes a decomposition that was made with or without noise. The sample rate has no default, and the settings can be left out. It returns a `Gathered`, which has the `rhythms` from fast to slow, the `leftover` and the unchanged `trend`. Those add back to the series.
+
+Each oscillation starts as a group, whose values are the sum of its members, and whose energy is the sum of its squared values. Two groups' likeness is the sum of their products, over the square root of the product of their energies, or 0 if either is all zeros. The likest neighbors are joined, again and again, and the faster pair on a tie. Then some groups are set aside and added up as the leftover, and the others are the rhythms.
+
+| `Gathering` | Default | Range | |
+|-|-|-|-|
+| `likeness` | 0.2 | Above 0, up to 1 | Neighbors are joined while their likeness reaches this |
+| `least_share` | 0.001 | 0 to 1 | A group with a smaller share is set aside |
+| `hiss` | 0 | Finite, 0 or more | The standard deviation of the white noise in your samples. A group is set aside if its energy is at most hiss² × (3 × cycles + 30), where cycles are its typical frequency times the number of samples, over the sample rate |
+
+A setting that's out of range is a panic, and so is a sample rate that isn't finite and above zero. Test a number with `emd.Likeness.of(x)`, `emd.Share.of(x)`, `emd.Hiss.of(x)` or `emd.Positive.of(x)`.
+
+| A rhythm's | Is |
+|-|-|
+| `members` | Its oscillations' numbers, from 0, in order |
+| `values` | Their sum |
+| `frequency`, `amplitude`, `is_clean` | Measured from those values, just as an oscillation's are |
+| `typical_frequency` | The mean of its frequencies, weighted by its squared amplitudes, or 0 if it's all zeros |
+| `share` | Its energy over the total for all groups, whether set aside or not, or 0 if that total is 0 |
+
+To choose the groups yourself, call `emd.gather_groups(found, sample_rate, [[2, 0], [3]])`. Each becomes a rhythm, however faint, and they're ordered by their lowest numbers. An unlisted oscillation counts as a group by itself, and is set aside.
+
+| Gathering fails with an `emd.Refusal` | If |
+|-|-|
+| `:wrong_length(number)` | That oscillation's values differ in length from the trend |
+| `:values_not_finite(number)`, `:trend_not_finite` | That oscillation's values, or the trend, hold a NaN or an infinity |
+| `:empty_group(index)` | The group at that index of your list is empty |
+| `:out_of_range(number)`, `:listed_twice(number)` | You listed a number that no oscillation has, or listed one twice |
+| `:overflow` | A rhythm or the leftover is too large for an F64 |
 
 ## What to expect
-- **Use noise when a rhythm comes and goes.** Without it, the first oscillation holds the fast rhythm where there is one, and a slower rhythm elsewhere. With it, the parts still add back, but about half aren't clean, the first few may hold only leftover noise, and one rhythm may be shared between two neighbors. The method is the improved complete ensemble of Colominas, Schlotthauer and Torres (2014).
+- **Use noise when a rhythm comes and goes.** Without it, the first oscillation holds the fast rhythm where there is one, and a slower rhythm elsewhere. With it, the parts still add back, but about half aren't clean, the first few may hold only leftover noise, and one rhythm may be shared between neighbors, which `gather` joins. The method is the improved complete ensemble of Colominas, Schlotthauer and Torres (2014).
 - **A drift doesn't make the noise stronger, but a large slow oscillation does.** That counts toward `strength`, so lower it if you want a faint rhythm on top of one. A rhythm that's too faint to make turning points on its drift stays in the trend, with or without noise. The spread is measured about cubics that each span a few of the slowest cycles. So a drift that adds under 3% to it isn't noticed, and one that jumps or bends sharply within those few cycles counts in part.
 - **Trust the middle most.** Envelopes and frequencies are extrapolated near the ends, which affects a cycle or two, and less beyond. A silence needn't come out silent. There's nothing to draw envelopes through there, and oscillations can swing to two or three times the series' range and cancel each other. Noise prevents most of that.
 - **Look at the amplitude too.** What sifting misses comes out as extra oscillations. They reach 5% of a tone at about 7 samples to a cycle, and a third of it at 2.5. A frequency means little where its amplitude is near zero.
 - **Average the frequency of a rounded tone.** It may jitter from sample to sample, but the jitter averages out. Where the phase slips backward, the frequency is 0 until the ground is made up. The phase doesn't go around for a cycle that's much fainter than the rest of its oscillation, so the count leaves out a few in a hundred for noise, and the tail of a tone that dies away.
 - **Not every rhythm can be separated.** Rhythms less than about an octave apart come out as one that beats. A rhythm that's too faint to make turning points stays inside the slower one.
+- **A rhythm may absorb hiss.** Only whole groups are set aside, so the hiss in a rhythm's own oscillations stays in it, and so does a neighbor of hiss that was alike enough to be joined.
+- **What sifting misses may pass for a faint rhythm,** if its share reaches `least_share`. Raise that if you don't want faint ones.
+- **The hiss rule is only for white noise.** Noise that's stronger at slow frequencies, such as a random walk, can still come back as rhythms.
 - **Clean up the samples first.** Rounding is judged by the largest sample of all. So a huge marker for a missing value, such as 1e36, makes the rest count as rounding, and it's lost.
-- **Time and memory.** A million samples of white noise took 8 s and 600 MB. With the default noise, 100,000 took 16 s on four cores, and 150 MB.
+- **Time and memory.** A million samples of white noise took 8 s and 600 MB. Gathering their oscillations took a fifth as long, and the two together 900 MB. With the default noise, 100,000 took 16 s on four cores, and 150 MB.
 
 ## What's proved
-All of this is for both calls. Rounding here means 16 × 2^-52 of the largest sample, or of the smallest normal float if that's larger.
+### Decomposing
+All of this is for both `decompose` and `decompose_with_noise`. Rounding here means 16 × 2^-52 of the largest sample, or of the smallest normal float if that's larger.
 
 **Every call ends, and none panics,** for any series and any valid settings. That doesn't limit its time, or cover running out of memory, as a huge `pairs` can. Neither call can reach a clock, a file or the system's random numbers.
 
@@ -80,7 +122,18 @@ About refusals:
 - A finite series with fewer than three turning points is never refused, and gets no oscillations.
 - `:gave_up` holds the caller's `give_up_after`.
 
-The proofs assume the claims of Stet's own libraries. They say nothing about which oscillation sifting finds, or what its frequency and amplitude are.
+### Gathering
+All of this is for both `gather` and `gather_groups`. **Every call ends, and none panics,** for any decomposition, any groups and any valid settings, with the same caveats about time and memory.
+
+Whenever a call returns a result:
+- **Each oscillation goes into exactly one rhythm or the leftover.** No rhythm is without members, its members are in order, and rhythms are ordered by their lowest members.
+- A rhythm's values are exactly what adding up its members in order gives, and the leftover is the same for all the other oscillations. A sum that overflows on the way is worked out differently, and is only tested. The trend is unchanged.
+- A rhythm is marked clean exactly when its own counts of turning points and zero crossings differ by at most one.
+- Values, frequencies, amplitudes and the leftover have an item for each sample. They're finite, and so are typical frequencies and shares. That's checked on every call, which fails with `:overflow` otherwise.
+
+A decomposition is refused as malformed exactly when its values and trend differ in length or aren't finite. If it's sound, your groups are refused exactly when one is empty, or a number is out of range or listed twice. The only other refusal is `:overflow`.
+
+The proofs assume the claims of Stet's own libraries. They say nothing about which oscillation sifting finds, which groups become rhythms, or what the frequencies, amplitudes and shares are.
 
 ## What's only tested
 - That a finite series with three or more turning points gets a result, and not a needless `:gave_up` or `:overflow`.
@@ -93,3 +146,8 @@ The proofs assume the claims of Stet's own libraries. They say nothing about whi
 - That the defaults are those above, and that `sample_rate`, `tolerance`, `max_sifts` and the noise's settings do what the tables say.
 - That the parts add back within 5e-15 of the largest sample for each part, from the smallest floats to the largest.
 - That a seed repeats its answer, also on real threads.
+- That `gather` joins and sets aside by the rules above, that `gather_groups` makes rhythms of just your groups, and that the shares are right, from the smallest floats to the largest. These are compared with a model in whole numbers.
+- That a chirp, bursts and tones in hiss come back as whole rhythms, with the right typical frequencies, and that a rhythm of one oscillation has exactly that oscillation's measures.
+- That the rhythms, the leftover and the trend add back to the series within rounding.
+- That a refusal to gather gives the right reason and number, and that `:overflow` isn't needless.
+- That gathering a million samples of white noise takes no longer than decomposing them.
