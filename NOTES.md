@@ -1,7 +1,7 @@
 # Notes
 
 ## Open questions
-None.
+- Is none what you want where a frequency is 0? The ticket on periods doesn't say, and it happens with ordinary samples: at 98 of 3,650 for a rounded yearly cycle. One over 0 is an infinity, which rule 5 forbids, and any other number would break rule 11. So that item is none, and the other samples keep their periods.
 
 ## Rules that must always hold
 1. The oscillations and the trend add back to my series within rounding, with or without noise.
@@ -14,6 +14,7 @@ None.
 8. An oscillation's frequencies, added up and divided by the sample rate, count the cycles that it really goes through, and each stays between 0 and half the sample rate. Cycles that are far fainter than the rest of their oscillation needn't be counted.
 9. When I gather, each oscillation goes into exactly one rhythm or the leftover, so the rhythms, the leftover and the trend add back to my series within rounding.
 10. Very large or small samples alone are no reason to refuse to gather, or to group differently.
+11. Every period that I'm given is one over the frequency that goes with it. Where that would be a NaN or an infinity, rule 5 holds, and I get none in its place.
 
 ## Other rules
 - Fewer than three turning points are too few for envelopes, so a single cycle stays in the trend.
@@ -32,3 +33,4 @@ None.
 - A rhythm of a single sample has a frequency of 0, and the size of that sample as its amplitude.
 - Only what I'd get back can be too large: a rhythm's values or amplitudes, or the leftover. A sum on the way to them can't.
 - A refusal to gather names the first fault, looking at the oscillations in order, then the trend, and then my groups as I listed them.
+- Periods read only the frequencies that are held, even if I built or changed them by hand. A negative frequency has a negative period, an infinite one has a period of 0, and a NaN has none.
