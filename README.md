@@ -40,12 +40,15 @@ demo/main.stet is a longer example. The samples have to be evenly spaced. `decom
 |-|-|
 | `values` | Its share of each sample |
 | `frequency` | Its frequency at each sample, from 0 to half the sample rate. Added up and divided by the sample rate, they count its cycles |
-| `amplitude` | Its amplitude at each sample. Both of these come from its Hilbert transform |
+| `periods()` | One over each of those frequencies, in the sample rate's unit of time: years, if you have 12 samples a year and a rate of 12 |
+| `amplitude` | Its amplitude at each sample. This and the frequency come from its Hilbert transform |
 | `is_clean` | Whether its counts of turning points and zero crossings differ by at most one |
+
+Periods are worked out each time you ask, so keep the list if you read it in a loop. It's a `List<F64?>`, with an item for each frequency. **An item is none where its frequency is 0,** which happens with ordinary samples, or so near 0 that its period is too large for an F64. You never get a NaN or an infinity.
 
 | `Options` | Default | |
 |-|-|-|
-| `sample_rate` | 1 | Samples per unit of time. Frequencies are in cycles per that unit |
+| `sample_rate` | 1 | Samples per unit of time. Frequencies are in cycles per that unit, and periods are in that unit |
 | `tolerance` | 0.02 | How small the envelopes' average has to get, beside the oscillation. Less separates close rhythms better, and takes longer |
 | `max_sifts` | 1000 | After this many sifts, an oscillation is taken as it is, and is marked clean only if it is |
 | `give_up_after` | 100 | A series that needs more oscillations is refused. A million samples of noise need about 18 |
@@ -78,6 +81,7 @@ A setting that's out of range is a panic, and so is a sample rate that isn't fin
 | `members` | Its oscillations' numbers, from 0, in order |
 | `values` | Their sum |
 | `frequency`, `amplitude`, `is_clean` | Measured from those values, just as an oscillation's are |
+| `periods()` | One over each of its frequencies, in the sample rate's unit of time, or none, just as for an oscillation |
 | `typical_frequency` | The mean of its frequencies, weighted by its squared amplitudes, or 0 if it's all zeros |
 | `share` | Its energy over the total for all groups, whether set aside or not, or 0 if that total is 0 |
 

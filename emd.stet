@@ -8,6 +8,7 @@ pub module
 must not panic
 
 import ./frequency/instantaneous
+import ./frequency/periods { period_of }
 import ./gathering/terms {
   are_listed_once, has_right_mark, is_finite_rhythm, is_whole_and_finite, uses_each_once,
 }
@@ -220,6 +221,13 @@ pub fn gather_groups(found: Decomposition, sample_rate: Positive, groups: [List<
     if groups.any(listed => listed.has(group.members[0])) { group.measure() } else { none }
   })
 }
+
+// Returns one over each of its frequencies, in the sample rate's unit of time. An item is none
+// where that isn't finite, as for a frequency of 0. Each call works out the whole list.
+pub fn Oscillation.periods(self) -> List<F64?> uses nothing { @frequency.map(period_of) }
+
+// Returns one over each of its frequencies, just as an oscillation's `periods` does.
+pub fn Rhythm.periods(self) -> List<F64?> uses nothing { @frequency.map(period_of) }
 
 spec fn values_of(oscillations: [Oscillation]) -> [List<F64>] {
   oscillations.map(each => each.values)
