@@ -30,6 +30,9 @@ fn main() {
   for rhythm in gathered.rhythms {
     // 40 Hz and then 3 Hz, each with 0.5 of the energy
     Console.print("{rhythm.typical_frequency.to_fixed(0)} Hz, {rhythm.share.to_fixed(1)}")
+
+    // 0.025 s and then 0.334 s. There's no period for a frequency of 0.
+    if rhythm.typical_period() is some(period) { Console.print("{period.to_fixed(3)} s a cycle") }
   }
 }
 ```
@@ -83,6 +86,7 @@ A setting that's out of range is a panic, and so is a sample rate that isn't fin
 | `frequency`, `amplitude`, `is_clean` | Measured from those values, just as an oscillation's are |
 | `periods()` | One over each of its frequencies, in the sample rate's unit of time, or none, just as for an oscillation |
 | `typical_frequency` | The mean of its frequencies, weighted by its squared amplitudes, or 0 if it's all zeros |
+| `typical_period()` | One over its typical frequency, in the sample rate's unit of time, and not the mean of its periods. It's none if that frequency is 0, or too near 0 |
 | `share` | Its energy over the total for all groups, whether set aside or not, or 0 if that total is 0 |
 
 To choose the groups yourself, call `emd.gather_groups(found, sample_rate, [[2, 0], [3]])`. Each becomes a rhythm, however faint, and they're ordered by their lowest numbers. An unlisted oscillation counts as a group by itself, and is set aside.

@@ -229,6 +229,10 @@ pub fn Oscillation.periods(self) -> List<F64?> uses nothing { @frequency.map(per
 // Returns one over each of its frequencies, just as an oscillation's `periods` does.
 pub fn Rhythm.periods(self) -> List<F64?> uses nothing { @frequency.map(period_of) }
 
+// Returns one over its typical frequency, or none if that isn't finite, as for a rhythm of zeros.
+// This isn't the mean of its periods.
+pub fn Rhythm.typical_period(self) -> F64? uses nothing { period_of(@typical_frequency) }
+
 spec fn values_of(oscillations: [Oscillation]) -> [List<F64>] {
   oscillations.map(each => each.values)
 }

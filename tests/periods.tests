@@ -1,6 +1,7 @@
 // A period is one over the frequency that goes with it, or none where that isn't finite.
 
 import emd { Decomposition, Noise, Options, Oscillation, Rhythm }
+import math
 import ./by_hand { built, twice }
 import ./signals { chirp, plus, tone }
 
@@ -27,15 +28,19 @@ fn only_rhythm(found: Decomposition, sample_rate: emd.Positive) -> Rhythm {
 }
 
 test "a tide's periods are in hours at one sample an hour" {
-  periods = hourly_tide(1.0).oscillations[0].periods()
+  found = hourly_tide(1.0)
+  periods = found.oscillations[0].periods()
   expect periods.size == 2000
   expect periods[100..1900].all(period => is_between(period, 12.3, 12.55))
+  expect is_between(only_rhythm(found, 1.0).typical_period(), 12.41, 12.43)
 }
 
 test "a tide's periods are in days at 24 samples a day" {
-  periods = hourly_tide(24.0).oscillations[0].periods()
+  found = hourly_tide(24.0)
+  periods = found.oscillations[0].periods()
   expect periods.size == 2000
   expect periods[100..1900].all(period => is_between(period, 0.512, 0.523))
+  expect is_between(only_rhythm(found, 24.0).typical_period(), 0.517, 0.518)
 }
 
 test "a chirp's periods shorten as it speeds up" {
@@ -47,6 +52,12 @@ test "a chirp's periods shorten as it speeds up" {
   }
 }
 
+test "a typical period isn't the mean of the periods" {
+  rhythm = only_rhythm(emd.decompose(chirp(), Options { sample_rate: 1000.0 }), 1000.0)
+  expect is_within_a_percent(rhythm.typical_period(), 0.025)
+  expect math.sum(rhythm.periods().filter_map(period => period)) / 4000.0 > 0.027
+}
+
 test "rhythms that were joined after noise have their periods in years" {
   set_time_limit(120s)
   monthly = plus(tone(720, 12.0, 3.0), tone(720, 60.0))
@@ -55,6 +66,12 @@ test "rhythms that were joined after noise have their periods in years" {
   rhythms = emd.gather(found, 12.0).rhythms
   expect rhythms.size == 2
   expect rhythms[0].periods()[120..600].all(period => is_between(period, 0.98, 1.02))
+  expect is_between(rhythms[0].typical_period(), 0.99, 1.01)
+  expect is_between(rhythms[1].typical_period(), 4.9, 5.1)
+
+  mine = emd.gather_groups(found, 12.0, [rhythms[1].members]).rhythms[0]
+  expect mine.periods() == rhythms[1].periods()
+  expect mine.typical_period() == rhythms[1].typical_period()
 }
 
 test "periods come from the frequencies that an oscillation holds, and not from its values" {
@@ -68,6 +85,20 @@ test "my own group has periods" {
   rhythm = emd.gather_groups(built([twice([5.0, 5.0, -5.0, -5.0])]), 100.0, [[0]]).rhythms[0]
   periods = rhythm.periods()
   expect periods.size == 8 and periods.all(period => is_within_a_percent(period, 0.04))
+  expect is_within_a_percent(rhythm.typical_period(), 0.04)
+}
+
+test "a rhythm of zeros, of one sample or of none has no typical period" {
+  for values in [List.filled(8, 0.0), [3.0], []] {
+    rhythm = emd.gather_groups(built([values]), 1.0, [[0]]).rhythms[0]
+    expect rhythm.typical_period() is none
+    expect rhythm.periods() == List.filled(values.size, none)
+  }
+}
+
+test "a rhythm's periods follow the frequencies that I change by hand" {
+  rhythm = Rhythm { ..only_rhythm(hourly_tide(1.0), 1.0), frequency: [4.0], typical_frequency: 0.5 }
+  expect rhythm.periods() == [0.25] and rhythm.typical_period() == 2.0
 }
 
 test "where a staircase's phase stands still there's no period, and other samples keep theirs" {
@@ -87,7 +118,10 @@ test "a period that's too large for a float is none, and no shorter one is" {
   just_fits = F64.from_bits(too_slow.bits() + 1)
   periods = oscillation_with([too_slow, just_fits]).periods()
   expect periods[0] is none and is_between(periods[1], 1.79e308, F64.max_value())
-  expect hourly_tide(1e-308).oscillations[0].periods() == List.filled(2000, none)
+
+  found = hourly_tide(1e-308)
+  expect found.oscillations[0].periods() == List.filled(2000, none)
+  expect only_rhythm(found, 1e-308).typical_period() is none
 }
 
 test "odd frequencies that I put in by hand never give me a NaN or an infinity" {
