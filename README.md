@@ -141,6 +141,12 @@ Whenever a call returns a result:
 
 A decomposition is refused as malformed exactly when its values and trend differ in length or aren't finite. If it's sound, your groups are refused exactly when one is empty, or a number is out of range or listed twice. The only other refusal is `:overflow`.
 
+### Periods
+All of this is for `periods()` and `typical_period()`, on any oscillation or rhythm, even one built by hand. Every call ends, and none panics, with the same caveat about memory.
+- **Every period that you're given is exactly one over the frequency that goes with it,** as an F64 divides. `periods()` has an item for each frequency, in the same order.
+- No period is a NaN or an infinity. That's checked on every call, and you get none exactly when one over the frequency isn't finite.
+- Every frequency from 1e-50 to 1e50 has a period, and it's above 0.
+
 The proofs assume the claims of Stet's own libraries. They say nothing about which oscillation sifting finds, which groups become rhythms, or what the frequencies, amplitudes and shares are.
 
 ## What's only tested
@@ -159,3 +165,4 @@ The proofs assume the claims of Stet's own libraries. They say nothing about whi
 - That the rhythms, the leftover and the trend add back to the series within rounding.
 - That a refusal to gather gives the right reason and number, and that `:overflow` isn't needless.
 - That gathering a million samples of white noise takes no longer than decomposing them.
+- That a tide, a chirp and monthly cycles have the right periods and typical periods, in the sample rate's unit, and that every finite frequency from 1e-308 up has a period above 0.

@@ -8,7 +8,7 @@ pub module
 must not panic
 
 import ./frequency/instantaneous
-import ./frequency/periods { period_of }
+import ./frequency/periods { are_one_over, is_finite_if_given, is_one_over, period_of }
 import ./gathering/terms {
   are_listed_once, has_right_mark, is_finite_rhythm, is_whole_and_finite, uses_each_once,
 }
@@ -224,14 +224,32 @@ pub fn gather_groups(found: Decomposition, sample_rate: Positive, groups: [List<
 
 // Returns one over each of its frequencies, in the sample rate's unit of time. An item is none
 // where that isn't finite, as for a frequency of 0. Each call works out the whole list.
-pub fn Oscillation.periods(self) -> List<F64?> uses nothing { @frequency.map(period_of) }
+pub fn Oscillation.periods(self) -> List<F64?> uses nothing {
+  claim are_one_over(result, @frequency)
+  claim every period in result { is_finite_if_given(period) }
+  claim terminates
+
+  @frequency.map(period_of)
+}
 
 // Returns one over each of its frequencies, just as an oscillation's `periods` does.
-pub fn Rhythm.periods(self) -> List<F64?> uses nothing { @frequency.map(period_of) }
+pub fn Rhythm.periods(self) -> List<F64?> uses nothing {
+  claim are_one_over(result, @frequency)
+  claim every period in result { is_finite_if_given(period) }
+  claim terminates
+
+  @frequency.map(period_of)
+}
 
 // Returns one over its typical frequency, or none if that isn't finite, as for a rhythm of zeros.
 // This isn't the mean of its periods.
-pub fn Rhythm.typical_period(self) -> F64? uses nothing { period_of(@typical_frequency) }
+pub fn Rhythm.typical_period(self) -> F64? uses nothing {
+  claim is_one_over(result, @typical_frequency)
+  claim is_finite_if_given(result)
+  claim terminates
+
+  period_of(@typical_frequency)
+}
 
 spec fn values_of(oscillations: [Oscillation]) -> [List<F64>] {
   oscillations.map(each => each.values)
