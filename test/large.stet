@@ -11,10 +11,24 @@ fn check(name: Str, series: [F64], found: emd.Decomposition) {
     worst = max(worst, (total - value).abs())
   }
 
+  for each in found.oscillations { check_periods(each.periods(), each.frequency) }
+
   Console.print("{name}: {found.oscillations.size} oscillations, which add back within {worst}")
   if not (worst < 1e-12) { panic("the parts don't add back") }
   if not (10 <= found.oscillations.size <= 25) {
     panic("noise has about one oscillation an octave")
+  }
+}
+
+fn check_periods(periods: [F64?], frequencies: [F64]) {
+  if periods.size != frequencies.size { panic("there isn't an item for each frequency") }
+  for i, frequency in frequencies {
+    is_right = match periods[i] {
+      some(period) => (period * frequency).is_near(1.0, 1e-15)
+      none => frequency == 0.0
+    }
+
+    if not is_right { panic("a period isn't one over its frequency") }
   }
 }
 
@@ -33,6 +47,11 @@ fn check_gathering(
     var total = gathered.trend[i] + gathered.leftover[i]
     for rhythm in gathered.rhythms { total += rhythm.values[i] }
     worst = max(worst, (total - value).abs())
+  }
+
+  for rhythm in gathered.rhythms {
+    check_periods(rhythm.periods(), rhythm.frequency)
+    check_periods([rhythm.typical_period()], [rhythm.typical_frequency])
   }
 
   Console.print("{gathered.rhythms.size} rhythms in {took}, which add back within {worst}")
