@@ -113,15 +113,21 @@ To choose the groups yourself, call `emd.gather_groups(found, sample_rate, [[2, 
 - **Time and memory.** A million samples of white noise took 8 s and 600 MB. Gathering their oscillations took a fifth as long, and the two together 900 MB. With the default noise, 100,000 took 16 s on four cores, and 150 MB.
 
 ## What's proved
+The proofs cover how the parts fit together, and not whether they're your series' true rhythms. These are only tested:
+- Which oscillations sifting finds, and how much of a rhythm it leaves in the trend.
+- Which oscillations are joined or set aside, even when you list the groups yourself.
+- What the frequencies, amplitudes and shares are. A period is only as right as its frequency.
+- That a call never fails with a needless `:overflow` or `:gave_up`.
+
+**Every call ends, and none panics,** for any input and any valid settings. That doesn't limit its time, or cover running out of memory, as a huge `pairs` can. No call can reach a clock, a file or the system's random numbers. The proofs assume the claims of Stet's own libraries.
+
 ### Decomposing
 All of this is for both `decompose` and `decompose_with_noise`. Rounding here means 16 × 2^-52 of the largest sample, or of the smallest normal float if that's larger.
 
-**Every call ends, and none panics,** for any series and any valid settings. That doesn't limit its time, or cover running out of memory, as a huge `pairs` can. Neither call can reach a clock, a file or the system's random numbers.
-
 Whenever a call returns a result:
-- **The parts add back.** Subtracting the oscillations from a sample leaves the trend, within 2e-14 × T for each part. T is any number from 1e-30 to 1e50 that bounds the series, the oscillations and the differences on the way. This covers up to a million oscillations.
+- **The parts add back.** Subtracting the oscillations from a sample leaves the trend, within 2e-14 × T for each part. T is the size of the largest number among the series, the oscillations and the differences on the way, or 1e-30 if that's larger. This is proved for a T of up to 1e50, and up to a million oscillations.
 - An oscillation is marked clean exactly when its counts of turning points and zero crossings differ by at most one.
-- **Extraction stops neither early nor late.** The trend has fewer than three turning points, and each oscillation came from a remainder that had at least three. The first remainder is the series, and each later one is the one before minus its oscillation, within rounding at each step. The proof would still allow an extra oscillation made only of rounding, which is left to the tests.
+- **Extraction stops when fewer than three turning points are left.** The trend has fewer than three, and each oscillation came from a remainder that had at least three. A remainder is the series minus the oscillations so far, within rounding at each step. That no oscillation is made only of rounding is left to the tests.
 - There are at most `give_up_after` oscillations.
 - Every list has an item for each sample. Values, frequencies, amplitudes and the trend are finite. That's checked on every call, which fails with `:overflow` otherwise.
 
@@ -131,7 +137,7 @@ About refusals:
 - `:gave_up` holds the caller's `give_up_after`.
 
 ### Gathering
-All of this is for both `gather` and `gather_groups`. **Every call ends, and none panics,** for any decomposition, any groups and any valid settings, with the same caveats about time and memory.
+All of this is for both `gather` and `gather_groups`, on any decomposition, even one built by hand.
 
 Whenever a call returns a result:
 - **Each oscillation goes into exactly one rhythm or the leftover.** No rhythm is without members, its members are in order, and rhythms are ordered by their lowest members.
@@ -142,14 +148,13 @@ Whenever a call returns a result:
 A decomposition is refused as malformed exactly when its values and trend differ in length or aren't finite. If it's sound, your groups are refused exactly when one is empty, or a number is out of range or listed twice. The only other refusal is `:overflow`.
 
 ### Periods
-All of this is for `periods()` and `typical_period()`, on any oscillation or rhythm, even one built by hand. Every call ends, and none panics, with the same caveat about memory.
+All of this is for `periods()` and `typical_period()`, on any oscillation or rhythm, even one built by hand.
 - **Every period that you're given is exactly one over the frequency that goes with it,** as an F64 divides. `periods()` has an item for each frequency, in the same order.
 - No period is a NaN or an infinity. That's checked on every call, and you get none exactly when one over the frequency isn't finite.
 - Every frequency from 1e-50 to 1e50 has a period, and it's above 0.
 
-The proofs assume the claims of Stet's own libraries. They say nothing about which oscillation sifting finds, which groups become rhythms, or what the frequencies, amplitudes and shares are.
-
 ## What's only tested
+A test covers only the series that it tries. REVIEWS.md gives some where noise leaves much of a rhythm in a drifting trend, or where frequencies count too many cycles.
 - That a finite series with three or more turning points gets a result, and not a needless `:gave_up` or `:overflow`.
 - That known rhythms come out separately and from fast to slow, with the right frequencies and amplitudes, with and without noise. Where two neighbors share a rhythm, the test adds their amplitudes.
 - That seven shapes of drift leave the noise's strength within 10% of what it is on a level, and that a tone comes off each of them.
