@@ -27,3 +27,27 @@ These follow the rules as they're written, or are limits of the method, but coul
 - **Should a huge marker be refused?** With 1e36 there, the call succeeds with no oscillations, and the tone is lost. README.md warns of it, and you've accepted it before.
 - **Should a period be given where the phase has nearly stopped?** For 20 sin(2π i/365), rounded, over 3,650 samples, 98 periods are none, and the others run from 134 to 2.4 million days. Their mean is 3,285 days. README.md says to average frequencies, but doesn't warn against averaging periods.
 - **Are the other limits in README.md still acceptable?** sin(2π i/2.5) sheds a false rhythm of period 5, with a share of 0.04. A random walk comes back as six rhythms, though `hiss` is the size of its steps. A silence before a burst of hiss held swings of 0.3 of the series' range.
+
+## 2027-01-09, second review, at d2aebc8
+I looked where the first review didn't, through a caller that isn't committed. I checked the trend as well as the tone on a dozen curved drifts, and tried 4,200 tones of 3 to 30 cycles, 1,500 pairs of bursts around a faint or stuck stretch, sweeps, and periods from 2 to 10 samples. Twelve kinds of record, such as rain, prices and dropouts, ran at 40,000 samples with weak noise, one pair or a small tolerance. Nothing panicked or was wrongly refused, and the slowest call took 30 s. `gather_groups` matched a model on some 270 decompositions. Negating, reversing or changing the unit of a series changed its first oscillation only by rounding.
+
+The code hasn't changed, so the first review's two bugs are still open. Samples and settings are as there.
+
+### Bugs
+**3. Without noise, a drift that levels off comes back as large false rhythms, and the real one is set aside.**
+- **Input:** `decompose` and then `gather` of sin(2π i/12.42) + 200 / (1 + exp((4000 − i)/400)), for 8,000 samples. That's an hourly tide on a level that rises smoothly from 0 to 200, and never falls. The series has all 1,288 of the tide's turning points.
+- **Right answer:** one rhythm, of period 12.42 and amplitude 1, and the rise as the trend. The rise alone gives no oscillations. With noise, or with a period of 12 in place of 12.42, the answer is right. README.md allows that what sifting misses may pass for a *faint* rhythm, and advises noise only for a rhythm that comes and goes.
+- **What it did:** there are two rhythms, with typical periods of 3,316 and 5,881, which swing to 15 and 53. Neither is the tide, which is in the leftover, since they take nearly all the energy. The trend starts at −41.8, though no sample is below −1. Every oscillation is marked clean, and nothing warns of it.
+- **Also:** on 200 (i/4000 − 1)³, the only rhythm is half of the drift, the tide is set aside, and the trend runs from −100 to 100, and not from −200 to 200. On 30 exp(−i/1000), a false rhythm of period 5,316 has a share of 0.93. Small drifts do it too: the first input with 3 in place of 200 has two false rhythms, with 0.30 of the energy.
+
+**4. Before a long rest, cycles of full size aren't counted, and have no period.**
+- **Input:** `decompose` of 10 − 10 cos(2π i/24) for i below 720, and 0 from then on, for 8,760 samples. That's a daily cycle that runs for 30 days, and rests for the remainder of the year.
+- **Right answer:** the frequencies add up to about 30, by rule 8, and are about 1/24 while the cycle runs, by rule 4. The one oscillation is clean and crosses zero 60 times. All 30 cycles swing from −10 to 10, and none of its values is larger, so the exception for faint cycles doesn't apply.
+- **What it did:** they add up to 17.3. The frequency is exactly 0, and the period is none, from sample 414 to 719, which is nearly 13 whole cycles. The amplitude there reaches 32 and not 10, so README.md's advice to look at the amplitude doesn't help. The typical period is 684.
+- **Also:** it counts 19.3 if the samples are rounded, 20.3 with 30 cycles of period 24.3, and 27.2 with 2,400 samples. A sensor that sticks does it too: 30 cycles of cos(2π i/24), then 7,200 samples of 1, then 30 more cycles, count 42.2 and not 60. With noise, the first input's first rhythm counts 29.9 over those 30 days, and has a typical period of 24.1.
+- This counts too few cycles where the oscillation is loud, and bug 2 counts too many where it's silent.
+
+### For the owner to decide
+These follow the rules as they're written, but could hurt a user. README.md gives neither.
+- **Should one rhythm that sweeps widely be gathered whole?** README.md says that with noise, `gather` joins a rhythm that's shared between neighbors. But neighbors that hold it at different times aren't alike, by the formula that you asked for. sin(2π i/20 + 30 sin(2π i/1000)), for 2,000 samples, is one rhythm without noise. With it, there are two, with typical periods of 15 and 39, for each of the seeds 0, 1 and 2. sin(π (exp(i/400) − 1)) goes from one rhythm to five or six.
+- **Should the trend of rare events be near their mean?** Take 1 where i mod 30 is 0, and else 0, for 3,000 samples. Without noise the trend is 0.5 throughout, halfway between the envelopes, though the mean is 0.033. With noise it's from 0.008 to 0.026. Bug 4's trend is likewise 10 all year, though the series is 0 for eleven months.
