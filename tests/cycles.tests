@@ -1,9 +1,9 @@
 // An oscillation's frequencies add up to the cycles that it goes through.
 
-import emd { Decomposition, Options }
+import emd { Decomposition, Noise, Options }
 import math
 import ./rules { expect_rules_hold, sign_changes }
-import ./signals { tone, white_noise }
+import ./signals { drift, plus, tone, white_noise }
 
 fn checked(series: [F64], sample_rate: F64 = 1.0) -> Decomposition {
   found = emd.decompose(series, Options { sample_rate })
@@ -62,5 +62,24 @@ test "each oscillation of noise counts a cycle for every two zero crossings" {
     cycles = F64(sign_changes(oscillation.values)) / 2.0
     fewest = if k == 0 { 0.99 * cycles } else { 0.97 * cycles - 3.0 }
     expect fewest <= math.sum(oscillation.frequency) <= 1.005 * cycles + 1.0
+  }
+}
+
+test "a struck bell counts no cycles once it's silent" {
+  ringing = tone(1000, 8.0, 100.0)
+  bell = rounded(List.filled_by(1000, i => (-F64(i) / 20.0).exp() * ringing[i]))
+  oscillation = checked(bell).oscillations[0]
+  expect sign_changes(oscillation.values) == 26
+  expect 8.0 <= math.sum(oscillation.frequency) <= 15.0
+  expect math.sum(oscillation.frequency[150..]) < 1.0
+}
+
+test "with noise, no oscillation counts more than half its zero crossings plus two" {
+  set_time_limit(120s)
+  square = List.filled_by(1000, i => if i % 100 < 50 { 1.0 } else { 0.0 })
+  sloping = plus(tone(4000, 275.0), drift(4000, :line, 0.3 * math.tau * 4000.0 / 275.0))
+  (series, seed) = each((square, 0), (sloping, 0), (sloping, 1), (sloping, 2))
+  for oscillation in emd.decompose_with_noise(series, Noise { seed }).oscillations {
+    expect math.sum(oscillation.frequency) <= F64(sign_changes(oscillation.values)) / 2.0 + 2.0
   }
 }
