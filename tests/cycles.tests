@@ -2,6 +2,7 @@
 
 import emd { Decomposition, Noise, Options }
 import math
+import ./by_hand { rhythm_of }
 import ./rules { expect_rules_hold, sign_changes }
 import ./signals { drift, plus, tone, white_noise }
 
@@ -82,4 +83,16 @@ test "with noise, no oscillation counts more than half its zero crossings plus t
   for oscillation in emd.decompose_with_noise(series, Noise { seed }).oscillations {
     expect math.sum(oscillation.frequency) <= F64(sign_changes(oscillation.values)) / 2.0 + 2.0
   }
+}
+
+type Length = Int where 1 <= it <= 200
+type Stretch = held(i8, Length) | silent(Length) | faint_hiss(Length) | ringing(u8, Length)
+
+test "the cycles of any run of sounds and silences are counted" (stretches: List<Stretch>) {
+  _ = rhythm_of(stretches.flat_map(stretch => match stretch {
+    :held(level, length) => List.filled(length, F64(level))
+    :silent(length) => List.filled(length, 0.0)
+    :faint_hiss(length) => white_noise(length, length).map(value => value / 1000.0)
+    :ringing(pace, length) => tone(length, 2.0 + F64(pace) / 8.0, 100.0, phase: 1.0)
+  }))
 }

@@ -2,7 +2,7 @@
 
 import emd { Decomposition, Gathered }
 import math
-import ./rules { count_turns, sign_changes }
+import ./rules { count_turns, expect_cycles_counted, sign_changes }
 
 pub fn members_of(gathered: Gathered) -> List<List<Int>> {
   gathered.rhythms.map(rhythm => rhythm.members)
@@ -24,6 +24,7 @@ pub fn expect_gathered(found: Decomposition, gathered: Gathered, sample_rate: F6
 
     expect rhythm.frequency.size == size and rhythm.amplitude.size == size
     expect rhythm.frequency.all(frequency => 0.0 <= frequency <= sample_rate / 2.0)
+    expect_cycles_counted(rhythm.values, rhythm.frequency, sample_rate)
     expect 0.0 <= rhythm.typical_frequency <= sample_rate / 2.0
     expect 0.0 <= rhythm.share <= 1.0
     expect rhythm.amplitude.all(amplitude => amplitude.is_finite() and amplitude >= 0.0)

@@ -13,6 +13,11 @@ pub fn count_turns(series: [F64]) -> Int {
   sign_changes(List.filled_by(max(series.size - 1, 0), i => series[i + 1] - series[i]))
 }
 
+pub fn expect_cycles_counted(values: [F64], frequency: [F64], sample_rate: F64) {
+  cycles = math.sum_of(frequency, each => each / sample_rate)
+  expect cycles <= F64(sign_changes(values)) / 2.0 + 2.0
+}
+
 // Returns the least that a series moves between one turning point and the next.
 fn shallowest_wiggle(series: [F64]) -> F64 {
   var levels = copy series, turns = List<F64>()
@@ -39,6 +44,7 @@ pub fn expect_rules_hold(series: [F64], found: Decomposition, sample_rate: F64 =
 
     expect oscillation.frequency.size == series.size and oscillation.amplitude.size == series.size
     expect oscillation.frequency.all(frequency => 0.0 <= frequency <= sample_rate / 2.0)
+    expect_cycles_counted(values, oscillation.frequency, sample_rate)
 
     // Even beside a sharp edge, a Hilbert transform grows only with the logarithm of the length.
     highest = (values.map(value => value.abs()).max() else 0.0) * (4.0 + F64(values.size).ln())
