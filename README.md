@@ -42,7 +42,7 @@ demo/main.stet is a longer example. The samples have to be evenly spaced. `decom
 | An oscillation's | Is |
 |-|-|
 | `values` | Its share of each sample |
-| `frequency` | Its frequency at each sample, from 0 to half the sample rate. Added up and divided by the sample rate, they count its cycles |
+| `frequency` | Its frequency at each sample, from 0 to half the sample rate. Added up and divided by the sample rate, they count its cycles, and never exceed half its zero crossings plus two |
 | `periods()` | One over each of those frequencies, in the sample rate's unit of time: years, if you have 12 samples a year and a rate of 12 |
 | `amplitude` | Its amplitude at each sample. This and the frequency come from its Hilbert transform |
 | `is_clean` | Whether its counts of turning points and zero crossings differ by at most one |
@@ -104,7 +104,7 @@ To choose the groups yourself, call `emd.gather_groups(found, sample_rate, [[2, 
 - **A drift doesn't make the noise stronger, but a large slow oscillation does.** That counts toward `strength`, so lower it if you want a faint rhythm on top of one. A rhythm that's too faint to make turning points on its drift stays in the trend, with or without noise. The spread is measured about cubics that each span a few of the slowest cycles. So a drift that adds under 3% to it isn't noticed, and one that jumps or bends sharply within those few cycles counts in part.
 - **Trust the middle most.** Envelopes and frequencies are extrapolated near the ends, which affects a cycle or two, and less beyond. A silence needn't come out silent. There's nothing to draw envelopes through there, and oscillations can swing to two or three times the series' range and cancel each other. Noise prevents most of that.
 - **Look at the amplitude too.** What sifting misses comes out as extra oscillations. They reach 5% of a tone at about 7 samples to a cycle, and a third of it at 2.5. A frequency means little where its amplitude is near zero.
-- **Average the frequency of a rounded tone.** It may jitter from sample to sample, but the jitter averages out. Where the phase slips backward, the frequency is 0 until the ground is made up. The phase doesn't go around for a cycle that's much fainter than the rest of its oscillation, so the count leaves out a few in a hundred for noise, and the tail of a tone that dies away.
+- **Average the frequency of a rounded tone.** It may jitter from sample to sample, but the jitter averages out. Where the phase slips backward, the frequency is 0 until the ground is made up. The phase doesn't go around for a cycle that's much fainter than the rest of its oscillation, so the count leaves out a few in a hundred for noise, and the tail of a tone that dies away. Nor does it go around without crossing zero, so cycles that were rounded away aren't counted.
 - **Not every rhythm can be separated.** Rhythms less than about an octave apart come out as one that beats. A rhythm that's too faint to make turning points stays inside the slower one.
 - **A rhythm may absorb hiss.** Only whole groups are set aside, so the hiss in a rhythm's own oscillations stays in it, and so does a neighbor of hiss that was alike enough to be joined.
 - **What sifting misses may pass for a faint rhythm,** if its share reaches `least_share`. Raise that if you don't want faint ones.
@@ -160,7 +160,7 @@ A test covers only the series that it tries. REVIEWS.md gives some where noise l
 - That seven shapes of drift leave the noise's strength within 10% of what it is on a level, and that a tone comes off each of them.
 - That across a silence, no oscillation swings beyond three times the series' range.
 - That a glitch or an edge at the end of a series doesn't make amplitudes run away.
-- That frequencies stay in their range, that they add up to the cycles of steady waves, rounded or not, and that a slip of the phase and its recovery don't count.
+- That frequencies stay in their range, that they add up to the cycles of steady waves, rounded or not, that a slip of the phase and its recovery don't count, and that no count exceeds half the zero crossings plus two.
 - That sifting without noise makes oscillations clean, and that no wiggle as shallow as rounding is left in any part.
 - That the defaults are those above, and that `sample_rate`, `tolerance`, `max_sifts` and the noise's settings do what the tables say.
 - That the parts add back within 5e-15 of the largest sample for each part, from the smallest floats to the largest.

@@ -2,7 +2,7 @@
 // transform trace a point that circles the origin, and those two are its speed and its radius.
 
 import math { pi, tau }
-import ../sifting/definitions { is_finite_series }
+import ../sifting/definitions { is_finite_series, was_positive, zero_crossings }
 import ../sifting/ripples
 import ./continuation
 import ./hilbert
@@ -20,17 +20,27 @@ pub fn measure(values: [F64]) -> Measures {
 
   // Scaling by a power of two is exact, and keeps products clear of overflow and underflow.
   (_, exponent) = ripples.magnitude(values).frexp()
-  scaled = values.map(value => value.ldexp(-exponent))
-  lead_in = continuation.after(scaled.reversed()).reversed()
-  x = lead_in + scaled + continuation.after(scaled)
-  y = hilbert.transform(x)
+  x = values.map(value => value.ldexp(-exponent))
+  y = transform(x)
 
-  start = lead_in.size
-  angles = advances(List.filled_by(values.size + 1, i => angle_swept(x, y, start + i)))
+  // A sample's frequency is the mean of the steps before and after it, and an end has only one.
+  steps = advances(angles_swept(x, y))
   Measures {
-    frequency: List.filled_by(values.size, i => (angles[i] + angles[i + 1]) / (2.0 * tau)),
-    amplitude: List.filled_by(values.size, i => x[start + i].hypot(y[start + i]).ldexp(exponent)),
+    frequency: List.filled_by(x.size, i => {
+      (steps[max(i - 1, 0)] + steps[min(i, x.size - 2)]) / (2.0 * tau)
+    }),
+    amplitude: List.filled_by(x.size, i => x[i].hypot(y[i]).ldexp(exponent)),
   }
+}
+
+// Returns the Hilbert transform of a stretch that's carried on past both its ends.
+fn transform(stretch: [F64]) -> List<F64> {
+  require stretch.size >= 2
+  claim result.size == stretch.size
+
+  lead_in = continuation.after(stretch.reversed()).reversed()
+  whole = hilbert.transform(lead_in + stretch + continuation.after(stretch))
+  copy whole[lead_in.size..lead_in.size + stretch.size]
 }
 
 // Returns how much new ground the phase gains at each step. The point can slip backward, as it does
@@ -49,16 +59,62 @@ fn advances(take angles: List<F64>) -> List<F64> {
   angles
 }
 
-// Returns the angle from the point before to the one at sample i, which is negative for a slip.
-// Samples can't tell a step backward from the rest of a turn forward. An oscillation moves by up to
-// half a turn a sample, so this takes whichever is nearer to that range.
-fn angle_swept(x: [F64], y: [F64], i: Int) -> F64 {
-  require 1 <= i < x.size, y.size == x.size
+// Returns the angle from each point to the next, which is negative for a slip. The point only gets
+// from one half of the plane to the other when x crosses zero, so it can't circle in a silence,
+// whatever y does there.
+fn angles_swept(x: [F64], y: [F64]) -> List<F64> {
+  require x.size >= 1, y.size == x.size
+  claim result.size == x.size - 1
 
-  cross = x[i - 1] * y[i] - y[i - 1] * x[i]
-  dot = x[i - 1] * x[i] + y[i - 1] * y[i]
-  if cross == 0.0 and dot == 0.0 { return 0.0 }
+  angles = angles_within_halves(x, y)
+  turns = half_turns(x, angles)
+  List.filled_by(
+    x.size - 1,
+    i => angles[i + 1] - angles[i] + pi * (F64(turns[i + 1]) - F64(turns[i])),
+  )
+}
 
-  angle = cross.atan2(dot)
-  if angle < -pi / 2.0 { angle + tau } else { angle }
+// Returns how far the point is through its half of the plane, from -π/2 to π/2. A zero is in the
+// half of the samples before it, or at the start of the first half.
+fn angles_within_halves(x: [F64], y: [F64]) -> List<F64> {
+  require y.size == x.size
+  claim result.size == x.size
+
+  var angles = List<F64>(), side = 0.0
+  for i, value in x {
+    if value != 0.0 {
+      side = if value > 0.0 { 1.0 } else { -1.0 }
+    }
+
+    angles.push(if side == 0.0 { -pi / 2.0 } else { (side * y[i]).atan2(value.abs()) })
+  }
+
+  angles
+}
+
+// Returns the half turns that the point has gained by each sample.
+fn half_turns(x: [F64], angles: [F64]) -> List<Int> {
+  require angles.size == x.size
+  claim result.size == x.size
+  claim every i, turns in result { turns <= zero_crossings(x[..i + 1]) }
+
+  var all = List<Int>(), turns = 0, is_positive: Bool? = none
+  for i, value in x {
+    invariant is_positive == was_positive(x[..i]) and -i <= turns <= zero_crossings(x[..i]) <= i
+    invariant all.size == i and every k, each in all { each <= zero_crossings(x[..k + 1]) }
+
+    if value > 0.0 or value < 0.0 {
+      // Samples can't tell a step backward from the rest of a turn forward. An oscillation moves by
+      // up to half a turn a sample, so this takes whichever is nearer to that range.
+      if i > 0 and is_positive == (value < 0.0) {
+        turns += if angles[i] - angles[i - 1] > pi / 2.0 { -1 } else { 1 }
+      }
+
+      is_positive = value > 0.0
+    }
+
+    all.push(turns)
+  }
+
+  all
 }

@@ -46,11 +46,12 @@ test "steps that only go forward are counted as they are" (parts: List<u8>) {
 
 test "a step of over half a turn goes forward, and its excess is counted next" {
   (x, y) = ([1.0, 3.5.cos()], [0.0, 3.5.sin()])
-  expect distance(advances([angle_swept(x, y, 1), 1.0]), [pi, 4.5 - pi]) < 1e-12
+  expect distance(advances(angles_swept(x, y) + [1.0]), [pi, 4.5 - pi]) < 1e-12
 }
 
-test "no angle is swept from the origin, whatever the signs of its zeros" {
-  expect angle_swept([each(0.0, -0.0), -1.0], [each(0.0, -0.0), -1.0], 1) == 0.0
+test "the origin is the start of a half turn, whatever the signs of its zeros" {
+  swept = angles_swept([each(0.0, -0.0), -1.0], [each(0.0, -0.0), -1.0])
+  expect distance(swept, [0.75 * pi]) < 1e-12
 }
 
 test "the fastest possible wave has half a cycle per sample" {
