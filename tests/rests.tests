@@ -1,7 +1,9 @@
 // Cycles are measured as they are, however long the rest before or after them.
 
+import arrays
 import emd { Oscillation }
 import math { pi }
+import ./by_hand { rhythm_of }
 import ./rules { expect_rules_hold }
 import ./signals { tone }
 
@@ -31,4 +33,29 @@ test "the daily cycles before the rest have their own period and amplitude" {
   expect oscillation.periods()[72..648]
     .all(period => period is some(hours) and 22.0 <= hours <= 26.0)
   expect oscillation.amplitude[72..648].all(amplitude => 9.0 <= amplitude <= 11.0)
+}
+
+type Period = Int where 6 <= it <= 60
+type Rest = Int where 0 <= it <= 12
+type Cycles = Int where 1 <= it <= 12
+
+// The wave starts and stops at any phase, and holds that level for up to 4,095 samples. It then
+// starts again.
+test "any cycles are measured as they are, between any rests" (
+  period: Period,
+  cycles: Cycles,
+  phase: u8,
+  rests: [Rest; 3],
+) {
+  wave = tone(cycles * period, F64(period), phase: F64(phase))
+  [before, between, after] = arrays.map(rests, rest => List.filled((1 << rest) - 1, wave[0]))
+  rhythm = rhythm_of(before + wave + between + wave + after)
+  expect math.sum(rhythm.frequency).is_near(2.0 * F64(cycles), 1.0)
+
+  for start in [before.size, before.size + wave.size + between.size] {
+    for i in start + 3 * period..start + wave.size - 3 * period {
+      expect (rhythm.frequency[i] * F64(period)).is_near(1.0, 0.08)
+      expect rhythm.amplitude[i].is_near(1.0, 0.1)
+    }
+  }
 }

@@ -16,6 +16,12 @@ pub fn count_turns(series: [F64]) -> Int {
 pub fn expect_cycles_counted(values: [F64], frequency: [F64], sample_rate: F64) {
   cycles = math.sum_of(frequency, each => each / sample_rate)
   expect cycles <= F64(sign_changes(values)) / 2.0 + 2.0
+
+  // At the smallest sample rates, frequencies are too small for a float.
+  if sample_rate < 1e-300 { return }
+  largest = values.map(value => value.abs()).max() else return
+  full_swings = sign_changes(values.filter(value => 2.0 * value.abs() >= largest))
+  expect cycles >= F64(full_swings) / 2.0 - 1.0
 }
 
 // Returns the least that a series moves between one turning point and the next.
