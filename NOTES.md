@@ -11,7 +11,7 @@
 5. I never get a NaN or an infinity. A series that can't be decomposed is refused, with the reason, and so is a decomposition or a list of groups that can't be gathered.
 6. The same series, options and seed give me the same answer.
 7. A drift doesn't make the added noise stronger.
-8. An oscillation's frequencies, added up and divided by the sample rate, count the cycles that it really goes through, and never exceed half its zero crossings plus two. So do a rhythm's. Each stays between 0 and half the sample rate. Cycles that are far fainter than the rest of their oscillation needn't be counted.
+8. An oscillation's frequencies, added up and divided by the sample rate, count its cycles of full size, however long the rest before or after them, and never exceed half its zero crossings plus two. So do a rhythm's. Each stays between 0 and half the sample rate. Cycles that are far fainter than the rest of their oscillation needn't be counted.
 9. When I gather, each oscillation goes into exactly one rhythm or the leftover, so the rhythms, the leftover and the trend add back to my series within rounding.
 10. Very large or small samples alone are no reason to refuse to gather, or to group differently.
 11. Every period that I'm given is one over the frequency that goes with it. Where that would be a NaN or an infinity, rule 5 holds, and I get none in its place.
@@ -26,6 +26,7 @@
 - With noise, shallow wiggles don't turn a drift into an oscillation. If sifting would take far more than all that oscillates, and the remainder is a trend but for wiggles no deeper than half the strongest noise, the last oscillation is just those wiggles.
 - A phase that slips backward and then makes up the ground hasn't advanced, so the frequency is 0 through both movements.
 - A phase that seems to slip by over a quarter of a turn as the values cross zero has gone forward by the rest of the turn. What's beyond half a turn is counted in the next samples.
+- A swing is of full size if it reaches half the largest value of its oscillation or rhythm, on each side of zero. It's never taken for a slip.
 - `:not_finite` names the first bad sample.
 - Gathering reads only the oscillations' values and the trend. Their frequencies, amplitudes and marks may be stale or missing.
 - A likeness is rounded once, at the end. So pairs that are equally alike tie, and an oscillation and a multiple of it reach a setting of 1.

@@ -98,9 +98,13 @@ fn half_turns(x: [F64], angles: [F64]) -> List<Int> {
   claim result.size == x.size
   claim every i, turns in result { turns <= zero_crossings(x[..i + 1]) }
 
+  full_size = ripples.magnitude(x) / 2.0
   var all = List<Int>(), turns = 0, is_positive: Bool? = none
+  var turns_when_full = -1, was_positive_when_full: Bool? = none
   for i, value in x {
     invariant is_positive == was_positive(x[..i]) and -i <= turns <= zero_crossings(x[..i]) <= i
+    invariant turns_when_full + Int(is_positive != was_positive_when_full or is_positive is none)
+      <= zero_crossings(x[..i])
     invariant all.size == i and every k, each in all { each <= zero_crossings(x[..k + 1]) }
 
     if value > 0.0 or value < 0.0 {
@@ -111,6 +115,13 @@ fn half_turns(x: [F64], angles: [F64]) -> List<Int> {
       }
 
       is_positive = value > 0.0
+    }
+
+    // A swing of full size is never a slip, even if something slower has pushed y off center.
+    if value.abs() >= full_size and is_positive != was_positive_when_full {
+      turns = max(turns, turns_when_full + 1)
+      turns_when_full = turns
+      was_positive_when_full = is_positive
     }
 
     all.push(turns)
