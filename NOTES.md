@@ -7,7 +7,7 @@
 1. The oscillations and the trend add back to my series within rounding, with or without noise.
 2. An oscillation or a rhythm is marked clean only if its own counts of turning points and zero crossings differ by at most one.
 3. Extraction goes on until the remainder has too few turning points for envelopes, and then it stops. No series keeps it going forever.
-4. Rhythms that are well apart come out separately, from fast to slow, each with the frequency and amplitude that it has at each moment. With noise, neighboring oscillations may share one rhythm. This doesn't cover a rhythm that makes no turning points, and one with few samples to a cycle may shed a false one.
+4. Rhythms that are well apart come out separately, from fast to slow, each with the frequency and amplitude that it has at each moment. The first and last few cycles, at an end or beside a rest, may be less exact. With noise, neighboring oscillations may share one rhythm. This doesn't cover a rhythm that makes no turning points, and one with few samples to a cycle may shed a false one.
 5. I never get a NaN or an infinity. A series that can't be decomposed is refused, with the reason, and so is a decomposition or a list of groups that can't be gathered.
 6. The same series, options and seed give me the same answer.
 7. A drift doesn't make the added noise stronger.
@@ -27,6 +27,7 @@
 - A phase that slips backward and then makes up the ground hasn't advanced, so the frequency is 0 through both movements.
 - A phase that seems to slip by over a quarter of a turn as the values cross zero has gone forward by the rest of the turn. What's beyond half a turn is counted in the next samples.
 - A swing is of full size if it reaches half the largest value of its oscillation or rhythm, on each side of zero. It's never taken for a slip.
+- A rest is a half cycle that's held for longer than each of the two whole cycles beside it takes, on average. It's measured apart from them, so it has about its own level as its amplitude. One or two cycles alone between rests are counted, but their frequency and amplitude can be far off.
 - `:not_finite` names the first bad sample.
 - Gathering reads only the oscillations' values and the trend. Their frequencies, amplitudes and marks may be stale or missing.
 - A likeness is rounded once, at the end. So pairs that are equally alike tie, and an oscillation and a multiple of it reach a setting of 1.

@@ -102,7 +102,7 @@ To choose the groups yourself, call `emd.gather_groups(found, sample_rate, [[2, 
 ## What to expect
 - **Use noise when a rhythm comes and goes.** Without it, the first oscillation holds the fast rhythm where there is one, and a slower rhythm elsewhere. With it, the parts still add back, but about half aren't clean, the first few may hold only leftover noise, and one rhythm may be shared between neighbors, which `gather` joins. The method is the improved complete ensemble of Colominas, Schlotthauer and Torres (2014).
 - **A drift doesn't make the noise stronger, but a large slow oscillation does.** That counts toward `strength`, so lower it if you want a faint rhythm on top of one. A rhythm that's too faint to make turning points on its drift stays in the trend, with or without noise. The spread is measured about cubics that each span a few of the slowest cycles. So a drift that adds under 3% to it isn't noticed, and one that jumps or bends sharply within those few cycles counts in part.
-- **Trust the middle most.** Envelopes and frequencies are extrapolated near the ends, which affects a cycle or two, and less beyond. A silence needn't come out silent. There's nothing to draw envelopes through there, and oscillations can swing to two or three times the series' range and cancel each other. Noise prevents most of that.
+- **Trust the middle most.** Envelopes and frequencies are extrapolated near the ends, which affects a cycle or two, and less beyond. So are the frequencies and amplitudes beside a rest, where an oscillation holds a level for longer than a cycle. A silence needn't come out silent. There's nothing to draw envelopes through there, and oscillations can swing to two or three times the series' range and cancel each other. Noise prevents most of that.
 - **Look at the amplitude too.** What sifting misses comes out as extra oscillations. They reach 5% of a tone at about 7 samples to a cycle, and a third of it at 2.5. A frequency means little where its amplitude is near zero.
 - **Average the frequency of a rounded tone.** It may jitter from sample to sample, but the jitter averages out. Where the phase slips backward, the frequency is 0 until the ground is made up. The phase doesn't go around for a cycle that's much fainter than the rest of its oscillation, so the count leaves out a few in a hundred for noise, and the tail of a tone that dies away. Nor does it go around without crossing zero, so cycles that were rounded away aren't counted.
 - **Not every rhythm can be separated.** Rhythms less than about an octave apart come out as one that beats. A rhythm that's too faint to make turning points stays inside the slower one.
@@ -161,6 +161,7 @@ A test covers only the series that it tries. REVIEWS.md gives some where noise l
 - That across a silence, no oscillation swings beyond three times the series' range.
 - That a glitch or an edge at the end of a series doesn't make amplitudes run away.
 - That frequencies stay in their range, that they add up to the cycles of steady waves, rounded or not, that a slip of the phase and its recovery don't count, and that no count exceeds half the zero crossings plus two.
+- That every swing of half an oscillation's largest value or more is counted, and that cycles have their own frequency and amplitude from three cycles away from a rest of any length.
 - That sifting without noise makes oscillations clean, and that no wiggle as shallow as rounding is left in any part.
 - That the defaults are those above, and that `sample_rate`, `tolerance`, `max_sifts` and the noise's settings do what the tables say.
 - That the parts add back within 5e-15 of the largest sample for each part, from the smallest floats to the largest.

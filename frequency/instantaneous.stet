@@ -6,6 +6,7 @@ import ../sifting/definitions { is_finite_series, was_positive, zero_crossings }
 import ../sifting/ripples
 import ./continuation
 import ./hilbert
+import ./rests
 
 // The frequency is in cycles per sample, from 0 to 1/2.
 pub data Measures { frequency: List<F64>, amplitude: List<F64> }
@@ -21,7 +22,8 @@ pub fn measure(values: [F64]) -> Measures {
   // Scaling by a power of two is exact, and keeps products clear of overflow and underflow.
   (_, exponent) = ripples.magnitude(values).frexp()
   x = values.map(value => value.ldexp(-exponent))
-  y = transform(x)
+  var y = List<F64>()
+  for end in rests.stretch_ends(x) { y.append(transform(x[y.size..end])) }
 
   // A sample's frequency is the mean of the steps before and after it, and an end has only one.
   steps = advances(angles_swept(x, y))
@@ -35,9 +37,9 @@ pub fn measure(values: [F64]) -> Measures {
 
 // Returns the Hilbert transform of a stretch that's carried on past both its ends.
 fn transform(stretch: [F64]) -> List<F64> {
-  require stretch.size >= 2
   claim result.size == stretch.size
 
+  if stretch.size < 2 { return stretch.map(_ => 0.0) }
   lead_in = continuation.after(stretch.reversed()).reversed()
   whole = hilbert.transform(lead_in + stretch + continuation.after(stretch))
   copy whole[lead_in.size..lead_in.size + stretch.size]

@@ -79,6 +79,25 @@ pub fn count_zero_crossings(series: [F64]) -> Size {
   count
 }
 
+// Returns the first sample on the other side of zero, for each zero crossing in order.
+pub fn find_zero_crossings(series: [F64]) -> List<Int> {
+  claim result.size == zero_crossings(series)
+  claim result.is_sorted() and every at in result { 0 <= at < series.size }
+
+  var crossings = List<Int>(), last_side = 0
+  for i, value in series {
+    invariant crossings.size == zero_crossings(series[..i])
+      and last_side == sign_of(was_positive(series[..i]))
+
+    side = direction(0.0, value)
+    if side == 0 { continue }
+    if side == -last_side { crossings.push(i) }
+    last_side = side
+  }
+
+  crossings
+}
+
 // Says whether the counts of turning points and zero crossings differ by at most one.
 pub fn is_clean(series: [F64]) -> Bool {
   claim result == (-1 <= turning_points(series) - zero_crossings(series) <= 1)
