@@ -1,7 +1,7 @@
 // Louder cycles count for more in a typical frequency, and every moment of one cycle counts alike.
 
 import emd
-import ./by_hand { built }
+import ./by_hand { built, rhythm_of }
 import ./gathering_rules { expect_gathered }
 import ./signals { tone }
 
@@ -28,4 +28,30 @@ test "a tide has its own period" { expect 12.41 <= typical_period(tone(8000, 12.
 test "cycles that are three times as loud count nine times as much" {
   found = built([tone(1000, 40.0) + tone(1000, 20.0, 3.0)])
   expect 1.88 <= emd.gather(found, 40.0).rhythms[0].typical_frequency <= 1.92
+}
+
+type Part = Int where 1 <= it <= 40
+type Height = Int where 1 <= it <= 5
+type Cycles = Int where 3 <= it <= 30
+
+// Each cycle is a stair of two steps above zero, and another below it.
+test "a steady wave of any shape has its own period, wherever it's cut off" (
+  steps: [(Height, Part); 4],
+  cycles: Cycles,
+  skipped: u8,
+) {
+  var cycle = List<F64>()
+  for k, (height, length) in steps {
+    cycle.grow_by(length, F64(if k < 2 { height } else { -height }))
+  }
+
+  wave =
+    List.filled_by(cycles * cycle.size + Int(skipped) / 3, i => cycle[(i + skipped) % cycle.size])
+  expect (rhythm_of(wave).typical_frequency * F64(cycle.size)).is_near(1.0, 1e-9)
+}
+
+test "a silence before, between or after cycles hardly changes their typical period" {
+  (burst, silence) = (tone(200, 20.0, phase: F64(each(0..6))), List.filled(3000, 0.0))
+  rhythm = rhythm_of(silence + burst + silence + burst + silence)
+  expect (rhythm.typical_frequency * 20.0).is_near(1.0, 0.03)
 }
