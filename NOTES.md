@@ -26,7 +26,7 @@
 - With noise, shallow wiggles don't turn a drift into an oscillation. If sifting would take far more than all that oscillates, and the remainder is a trend but for wiggles no deeper than half the strongest noise, the last oscillation is just those wiggles.
 - A phase that slips backward and then makes up the ground hasn't advanced, so the frequency is 0 through both movements.
 - A phase that seems to slip by over a quarter of a turn as the values cross zero has gone forward by the rest of the turn. What's beyond half a turn is counted in the next samples.
-- A swing is of full size if it reaches half the largest value of its oscillation or rhythm, on each side of zero. It's never taken for a slip.
+- A swing is of full size if it goes from half the lowest value of its oscillation or rhythm to half the highest, or back. It's never taken for a slip.
 - A rest is a half cycle that's held for longer than each of the two whole cycles beside it takes, on average. It's measured apart from them, so it has about its own level as its amplitude. One or two cycles alone between rests are counted, but their frequency and amplitude can be far off.
 - `:not_finite` names the first bad sample.
 - Gathering reads only the oscillations' values and the trend. Their frequencies, amplitudes and marks may be stale or missing.

@@ -161,7 +161,7 @@ A test covers only the series that it tries. REVIEWS.md gives some where noise l
 - That across a silence, no oscillation swings beyond three times the series' range.
 - That a glitch or an edge at the end of a series doesn't make amplitudes run away.
 - That frequencies stay in their range, that they add up to the cycles of steady waves, rounded or not, that a slip of the phase and its recovery don't count, and that no count exceeds half the zero crossings plus two.
-- That every swing of half an oscillation's largest value or more is counted, and that cycles have their own frequency and amplitude from three cycles away from a rest of any length.
+- That every swing between half an oscillation's lowest value and half its highest is counted, and that cycles have their own frequency and amplitude from three cycles away from a rest of any length.
 - That sifting without noise makes oscillations clean, and that no wiggle as shallow as rounding is left in any part.
 - That the defaults are those above, and that `sample_rate`, `tolerance`, `max_sifts` and the noise's settings do what the tables say.
 - That the parts add back within 5e-15 of the largest sample for each part, from the smallest floats to the largest.

@@ -100,7 +100,7 @@ fn half_turns(x: [F64], angles: [F64]) -> List<Int> {
   claim result.size == x.size
   claim every i, turns in result { turns <= zero_crossings(x[..i + 1]) }
 
-  full_size = ripples.magnitude(x) / 2.0
+  (full_low, full_high) = ((x.min() else 0.0) / 2.0, (x.max() else 0.0) / 2.0)
   var all = List<Int>(), turns = 0, is_positive: Bool? = none
   var turns_when_full = -1, was_positive_when_full: Bool? = none
   for i, value in x {
@@ -120,7 +120,7 @@ fn half_turns(x: [F64], angles: [F64]) -> List<Int> {
     }
 
     // A swing of full size is never a slip, even if something slower has pushed y off center.
-    if value.abs() >= full_size and is_positive != was_positive_when_full {
+    if (value <= full_low or value >= full_high) and is_positive != was_positive_when_full {
       turns = max(turns, turns_when_full + 1)
       turns_when_full = turns
       was_positive_when_full = is_positive

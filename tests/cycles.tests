@@ -101,3 +101,8 @@ test "the cycles of any run of sounds and silences are counted" (stretches: List
     :ringing(pace, length) => tone(length, 2.0 + F64(pace) / 8.0, 100.0, phase: 1.0)
   }))
 }
+
+test "a wave that swings further to one side than the other counts all its cycles" {
+  lopsided = List.filled_by(4500, i => if i % 45 < 2 { 1.0 } else { -3.0 })
+  expect math.sum(rhythm_of(lopsided).frequency).is_near(100.0, 1.0)
+}

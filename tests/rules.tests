@@ -19,8 +19,8 @@ pub fn expect_cycles_counted(values: [F64], frequency: [F64], sample_rate: F64) 
 
   // At the smallest sample rates, frequencies are too small for a float.
   if sample_rate < 1e-300 { return }
-  largest = values.map(value => value.abs()).max() else return
-  full_swings = sign_changes(values.filter(value => 2.0 * value.abs() >= largest))
+  (lowest, highest) = (values.min() else return, values.max() else return)
+  full_swings = sign_changes(values.filter(value => not (lowest < 2.0 * value < highest)))
   expect cycles >= F64(full_swings) / 2.0 - 1.0
 }
 
