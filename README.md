@@ -85,9 +85,15 @@ A setting that's out of range is a panic, and so is a sample rate that isn't fin
 | `values` | Their sum |
 | `frequency`, `amplitude`, `is_clean` | Measured from those values, just as an oscillation's are |
 | `periods()` | One over each of its frequencies, in the sample rate's unit of time, or none, just as for an oscillation |
-| `typical_frequency` | The mean of its frequencies, weighted by its squared amplitudes, or 0 if it's all zeros |
+| `typical_frequency` | The mean frequency of its cycles, in which louder ones count for more. It's given exactly below |
 | `typical_period()` | One over its typical frequency, in the sample rate's unit of time, and not the mean of its periods. It's none if that frequency is 0, or too near 0 |
 | `share` | Its energy over the total for all groups, whether set aside or not, or 0 if that total is 0 |
+
+In a typical frequency, every moment of one cycle counts alike, so a steady wave of any shape has its own period:
+- The first cycle starts at the first zero crossing. A cycle ends, and the next starts, at the first crossing in the same direction by which its count has reached 3/4. Its count is the sum of its samples' frequencies, over the sample rate. What comes before the first cycle or after the last is left out.
+- A cycle's duration runs between its two crossings, each of which is where a straight line between the samples meets zero. Its weight is the square of its samples' mean amplitude.
+- The typical frequency is the sum of weight × count over the sum of weight × duration, with each count rounded to a whole number. It's at most half the sample rate.
+- A rhythm with no whole cycle gets the plain mean of its frequencies, which is 0 if it's all zeros.
 
 To choose the groups yourself, call `emd.gather_groups(found, sample_rate, [[2, 0], [3]])`. Each becomes a rhythm, however faint, and they're ordered by their lowest numbers. An unlisted oscillation counts as a group by itself, and is set aside.
 
@@ -168,6 +174,7 @@ A test covers only the series that it tries. REVIEWS.md gives some where noise l
 - That a seed repeats its answer, also on real threads.
 - That `gather` joins and sets aside by the rules above, that `gather_groups` makes rhythms of just your groups, and that the shares are right, from the smallest floats to the largest. These are compared with a model in whole numbers.
 - That a chirp, bursts and tones in hiss come back as whole rhythms, with the right typical frequencies, and that a rhythm of one oscillation has exactly that oscillation's measures.
+- That a typical frequency follows the rule above, and that a steady wave of any shape has its own period.
 - That the rhythms, the leftover and the trend add back to the series within rounding.
 - That a refusal to gather gives the right reason and number, and that `:overflow` isn't needless.
 - That gathering a million samples of white noise takes no longer than decomposing them.

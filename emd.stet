@@ -91,7 +91,8 @@ pub data Rhythm {
   frequency: List<F64>,
   amplitude: List<F64>,
   is_clean: Bool,
-  // The mean of its frequencies, weighted by its squared amplitudes.
+  // The mean frequency of its whole cycles, with each moment weighted by the square of its cycle's
+  // mean amplitude. README.md gives it exactly.
   typical_frequency: F64,
   // Its energy over the total for all groups, including those that were set aside.
   share: F64,

@@ -4,6 +4,7 @@
 import math
 import ../emd { Decomposition }
 import ../frequency/instantaneous
+import ../frequency/typical
 import ../sifting/ripples
 import ./likeness { Precise, sum_of_products }
 import ./sums
@@ -58,9 +59,7 @@ pub fn Group.measure(self) -> Measures {
     }
   }
 
-  weights = amplitude.map(each => each * each)
-  total = math.sum(weights)
-  typical_frequency = if total > 0.0 { math.dot(frequency, weights) / total } else { 0.0 }
+  typical_frequency = typical.frequency_of(@scaled, frequency, amplitude)
   Measures { frequency, amplitude: amplitude.map(each => each.ldexp(@exponent)), typical_frequency }
 }
 

@@ -82,7 +82,7 @@ pub fn count_zero_crossings(series: [F64]) -> Size {
 // Returns the first sample on the other side of zero, for each zero crossing in order.
 pub fn find_zero_crossings(series: [F64]) -> List<Int> {
   claim result.size == zero_crossings(series)
-  claim result.is_sorted() and every at in result { 0 <= at < series.size }
+  claim result.is_sorted() and every at in result { 1 <= at < series.size }
 
   var crossings = List<Int>(), last_side = 0
   for i, value in series {

@@ -1,10 +1,9 @@
 // Compares gathering with the ticket's words, worked out in whole numbers so that nothing rounds.
 
 import emd { Decomposition, Gathering }
-import math
 import random
 import ./by_hand { built }
-import ./gathering_rules { expect_gathered, members_of, shares_of }
+import ./gathering_rules { expect_gathered, members_of, shares_of, typical_frequency }
 
 // With so few samples and levels, ties and exact limits are common.
 const size = 4
@@ -52,10 +51,8 @@ fn joined(oscillations: [List<Int>], tenths: Int) -> List<List<Int>> {
 }
 
 fn cycles_of(oscillations: [List<Int>], group: List<Int>) -> F64 {
-  rhythm = emd.gather_groups(scaled_by(oscillations, 0), 1.0, [group]).rhythms[0]
-  weights = rhythm.amplitude.map(amplitude => amplitude * amplitude)
-  if math.sum(weights) == 0.0 { return 0.0 }
-  F64(size) * math.dot(rhythm.frequency, weights) / math.sum(weights)
+  F64(size)
+    * typical_frequency(emd.gather_groups(scaled_by(oscillations, 0), 1.0, [group]).rhythms[0])
 }
 
 test "joining and setting aside agree with the model, at any scale" (seed: Int) {

@@ -1,6 +1,6 @@
 // The rules of any gathering, written plainly and without any of the package's own helpers.
 
-import emd { Decomposition, Gathered }
+import emd { Decomposition, Gathered, Rhythm }
 import math
 import ./rules { count_turns, expect_cycles_counted, sign_changes }
 
@@ -9,6 +9,35 @@ pub fn members_of(gathered: Gathered) -> List<List<Int>> {
 }
 
 pub fn shares_of(gathered: Gathered) -> List<F64> { gathered.rhythms.map(rhythm => rhythm.share) }
+
+// README.md's words, for a sample rate of 1 and values of an ordinary size.
+pub fn typical_frequency(rhythm: Rhythm) -> F64 {
+  (values, frequency) = (rhythm.values, rhythm.frequency)
+  var bounds = List<Int>(), last_value = 0.0
+  for i, value in values {
+    if value * last_value < 0.0 {
+      is_end = bounds.last() is some(start)
+        and value * values[start] > 0.0
+        and math.sum(frequency[start..i]) >= 0.75
+      if bounds.is_empty() or is_end { bounds.push(i) }
+    }
+
+    if value != 0.0 { last_value = value }
+  }
+
+  if bounds.size < 2 { return math.sum(frequency) / F64(values.size) }
+
+  times = bounds.map(i => F64(i - 1) + values[i - 1] / (values[i - 1] - values[i]))
+  var counts = 0.0, durations = 0.0
+  for k in 1..bounds.size {
+    amplitudes = rhythm.amplitude[bounds[k - 1]..bounds[k]]
+    weight = (math.sum(amplitudes) / F64(amplitudes.size)).powi(2)
+    counts += weight * math.sum(frequency[bounds[k - 1]..bounds[k]]).round()
+    durations += weight * (times[k] - times[k - 1])
+  }
+
+  min(counts / durations, 0.5)
+}
 
 pub fn expect_gathered(found: Decomposition, gathered: Gathered, sample_rate: F64 = 1.0) {
   size = found.trend.size

@@ -2,8 +2,8 @@
 
 import emd
 import ./by_hand { built, rhythm_of }
-import ./gathering_rules { expect_gathered }
-import ./signals { tone }
+import ./gathering_rules { expect_gathered, typical_frequency }
+import ./signals { plus, tone, white_noise }
 
 fn typical_period(series: [F64]) -> F64 {
   found = emd.decompose(series)
@@ -54,4 +54,10 @@ test "a silence before, between or after cycles hardly changes their typical per
   (burst, silence) = (tone(200, 20.0, phase: F64(each(0..6))), List.filled(3000, 0.0))
   rhythm = rhythm_of(silence + burst + silence + burst + silence)
   expect (rhythm.typical_frequency * 20.0).is_near(1.0, 0.03)
+}
+
+test "a typical frequency is what README.md says" (size: u8, loudness: u8, seed: Int) {
+  hiss = white_noise(Int(size) + 1, seed)
+  rhythm = rhythm_of(plus(hiss, tone(hiss.size, 50.0, F64(loudness) / 16.0)))
+  expect rhythm.typical_frequency.is_near(typical_frequency(rhythm), 1e-12)
 }
