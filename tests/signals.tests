@@ -46,6 +46,8 @@ pub fn distance(a: [F64], b: [F64], margin: Size = 0) -> F64 {
   largest
 }
 
+pub fn median(values: [F64]) -> F64 { values.sorted()[values.size / 2] }
+
 // Four seconds at 1000 Hz, of a rhythm that goes from 20 Hz to 60 Hz.
 pub fn chirp() -> List<F64> {
   List.filled_by(4000, i => {
