@@ -1,10 +1,10 @@
-// Shallow wiggles on a drift don't turn it into an oscillation, and real slow rhythms still come
-// out.
+// Shallow wiggles don't turn a drift into an oscillation, and real slow rhythms still come out.
 
 import emd { Decomposition, Noise, Rhythm }
+import math { tau }
 import ./gathering_rules { expect_gathered }
 import ./rules { expect_rules_hold }
-import ./signals { distance, median, plus, tone }
+import ./signals { distance, median, plus, tone, white_noise }
 
 fn tide() -> List<F64> { tone(8000, 12.42) }
 
@@ -56,4 +56,76 @@ test "a slow rhythm under the tide still comes out, large or faint" {
   expect rhythms.size == 2
   expect (1.0 / rhythms[1].typical_frequency).is_near(period, 0.02 * period)
   expect median(rhythms[1].amplitude).is_near(amplitude, 0.05 * amplitude)
+}
+
+// Each is level for a good part of its length, and spans about 1.
+type Leveling = s_curve | two_steps | ramp | settling | bump | basin | bump_and_dip
+
+fn leveling(size: Size, shape: Leveling, height: F64) -> List<F64> {
+  List.filled_by(size, i => {
+    t = F64(i) / F64(size)
+    height * match shape {
+      :s_curve => (10.0 * (t - 0.4)).tanh() / 2.0
+      :two_steps => (25.0 * (t - 0.3)).tanh() / 3.0 + (30.0 * (t - 0.75)).tanh() / 6.0
+      :ramp => (3.0 * t - 1.0).clamp(0.0, 1.0)
+      :settling => (-8.0 * t).exp()
+      :bump => (-(8.0 * (t - 0.45)).powi(2)).exp()
+      :basin => (2.0 * t - 1.0).powi(4)
+      :bump_and_dip => 10.0 * (t - 0.5) * (-(8.0 * (t - 0.5)).powi(2)).exp()
+    }
+  })
+}
+
+// The tone swings by 1. Whatever else comes out, nothing may be much larger, and the trend has to
+// stay closer to the drift than the tone does.
+fn expect_drift_is_kept(series: [F64], found: Decomposition, drift: [F64]) {
+  expect_rules_hold(series, found)
+  expect distance(found.trend, drift) < 1.0
+  for oscillation in found.oscillations {
+    expect oscillation.values.all(value => value.abs() < 1.5)
+  }
+}
+
+test "no tone's wiggles turn any drift into an oscillation" {
+  drift = leveling(3000, each(Leveling.all), each(3.0, -20.0, 60.0))
+  series = plus(tone(3000, each(9.7, 12.42, 17.77), phase: 1.0), drift)
+  found = emd.decompose(series)
+  expect_drift_is_kept(series, found, drift)
+  expect found.oscillations.all(oscillation => oscillation.is_clean)
+}
+
+test "nor do they with noise, however weak" {
+  drift = leveling(3000, each(Leveling.all), each(3.0, -60.0))
+  series = plus(tone(3000, 12.42), drift)
+  noise = Noise { pairs: 3, strength: each(0.2, 0.001) }
+  expect_drift_is_kept(series, emd.decompose_with_noise(series, noise), drift)
+}
+
+test "nor does faint hiss" (shape: Leveling, height: i8, seed: Int) {
+  drift = leveling(500, shape, 10.0 * F64(height))
+  series = plus(drift, white_noise(500, seed).map(value => value / 1000.0))
+  found = emd.decompose(series)
+  expect_rules_hold(series, found)
+
+  // The hiss makes wiggles about 0.005 deep, and a ramp's corners can deepen them for a few rounds.
+  expect distance(found.trend, drift) < 0.5
+}
+
+test "a slow rhythm is still found where its drift is level enough" {
+  slow = tone(8000, 700.0, 2.0)
+  series = plus(plus(tide(), slow), rise(200.0))
+  rhythms = rhythms_of(series, emd.decompose(series))
+  expect rhythms.size == 2 and distance(rhythms[1].values[..2000], slow[..2000], margin: 350) < 0.2
+}
+
+// The steepness is the line's slope over the rhythm's greatest.
+test "a steady rhythm on a steep line isn't taken for wiggles" {
+  (cycles, steepness) = each((2, 0.85), (3, 0.99), (10, 0.99))
+  line = List.filled_by(365 * cycles, i => steepness * tau * F64(i) / 365.0)
+  expect distance(emd.decompose(plus(tone(line.size, 365.0), line)).trend, line) < 0.01
+}
+
+test "one and three quarter cycles are a rhythm, at any phase" {
+  series = tone(700, 400.0, phase: F64(each(0..63)) / 10.0)
+  expect distance(emd.decompose(series).trend, List.filled(700, 0.0)) < 0.01
 }
