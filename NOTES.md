@@ -16,6 +16,7 @@
 10. Very large or small samples alone are no reason to refuse to gather, or to group differently.
 11. Every period that I'm given is one over the frequency that goes with it. Where that would be a NaN or an infinity, rule 5 holds, and I get none in its place.
 12. A steady wave of any shape has its own period as its typical period.
+13. Shallow wiggles on a drift don't turn it into an oscillation far larger than they are. README.md gives the rule that tells a drift from a slow rhythm.
 
 ## Other rules
 - Fewer than three turning points are too few for envelopes, so a single cycle stays in the trend.

@@ -108,6 +108,10 @@ To choose the groups yourself, call `emd.gather_groups(found, sample_rate, [[2, 
 ## What to expect
 - **Use noise when a rhythm comes and goes.** Without it, the first oscillation holds the fast rhythm where there is one, and a slower rhythm elsewhere. With it, the parts still add back, but about half aren't clean, the first few may hold only leftover noise, and one rhythm may be shared between neighbors, which `gather` joins. The method is the improved complete ensemble of Colominas, Schlotthauer and Torres (2014).
 - **A drift doesn't make the noise stronger, but a large slow oscillation does.** That counts toward `strength`, so lower it if you want a faint rhythm on top of one. A rhythm that's too faint to make turning points on its drift stays in the trend, with or without noise. The spread is measured about cubics that each span a few of the slowest cycles. So a drift that adds under 3% to it isn't noticed, and one that jumps or bends sharply within those few cycles counts in part.
+- **Shallow wiggles don't turn a drift into an oscillation.** One rule tells a drift from a slow rhythm. If flattening wiggles of some depth would leave fewer than three turning points, what swings over three times that far is drift, and stays in the remainder, unless it repeats. It repeats if three cycles in a row are alike, to within a quarter, in the height and the length of their rises and of their falls. With under six turning points, those that there are have to be alike, and it may then swing only twelve times that far. So the limits are these:
+  - A rhythm with under 1¾ cycles may stay in the trend. So may one with under three, on a drift that's over 85% as steep as the rhythm ever is, or on a gentler one if there's hiss too.
+  - A lone step or spike stays in the trend, and so does the first cycle of a ring that dies away within two.
+  - A drift that climbs in like steps, at even intervals, may pass for a rhythm.
 - **Trust the middle most.** Envelopes and frequencies are extrapolated near the ends, which affects a cycle or two, and less beyond. So are the frequencies and amplitudes beside a rest, where an oscillation holds a level for longer than a cycle. A silence needn't come out silent. There's nothing to draw envelopes through there, and oscillations can swing to two or three times the series' range and cancel each other. Noise prevents most of that.
 - **Look at the amplitude too.** What sifting misses comes out as extra oscillations. They reach 5% of a tone at about 7 samples to a cycle, and a third of it at 2.5. A frequency means little where its amplitude is near zero.
 - **Average the frequency of a rounded tone.** It may jitter from sample to sample, but the jitter averages out. Where the phase slips backward, the frequency is 0 until the ground is made up. The phase doesn't go around for a cycle that's much fainter than the rest of its oscillation, so the count leaves out a few in a hundred for noise, and the tail of a tone that dies away. Nor does it go around without crossing zero, so cycles that were rounded away aren't counted.
@@ -164,6 +168,7 @@ A test covers only the series that it tries. REVIEWS.md gives some where noise l
 - That a finite series with three or more turning points gets a result, and not a needless `:gave_up` or `:overflow`.
 - That known rhythms come out separately and from fast to slow, with the right frequencies and amplitudes, with and without noise. Where two neighbors share a rhythm, the test adds their amplitudes.
 - That seven shapes of drift leave the noise's strength within 10% of what it is on a level, and that a tone comes off each of them.
+- That a tone or hiss doesn't turn any of seven drifts that level off into an oscillation, and that slow rhythms still come out.
 - That across a silence, no oscillation swings beyond three times the series' range.
 - That a glitch or an edge at the end of a series doesn't make amplitudes run away.
 - That frequencies stay in their range, that they add up to the cycles of steady waves, rounded or not, that a slip of the phase and its recovery don't count, and that no count exceeds half the zero crossings plus two.

@@ -20,6 +20,7 @@ import ./sifting/adding_back { adds_back }
 import ./sifting/definitions {
   is_all_trend, is_finite_series, is_first_not_finite, turning_points, zero_crossings,
 }
+import ./sifting/drift
 import ./sifting/ensemble { Ensemble }
 import ./sifting/extraction
 import ./sifting/shape
@@ -127,7 +128,7 @@ pub fn decompose(series: [F64], options: Options = Options {}) -> Decomposition 
   claim never panics except ["deep recursion"]
 
   parts = extraction.extract(series, options.give_up_after, (remainder, ripple_depth) => {
-    sift.slow_part(remainder, ripple_depth, options.settings())
+    drift.slow_part(remainder, ripple_depth, options.settings())
   })
 
   describe(parts, options.sample_rate)

@@ -65,6 +65,14 @@ pub fn flatten(edit series: [F64], depth: F64) {
   }
 }
 
+pub fn flattened(series: [F64], depth: F64) -> List<F64> {
+  claim result.size == series.size
+
+  var flat = copy series
+  flatten(edit flat, depth)
+  flat
+}
+
 // The latest sample has turned back from the held level by no more than `depth`.
 spec fn is_held_at(held: F64, latest: F64, is_rising: Bool, depth: F64) -> Bool {
   if is_rising {

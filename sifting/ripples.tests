@@ -1,11 +1,5 @@
 import ./shape { count_turning_points }
 
-fn flattened(series: [F64], depth: F64) -> List<F64> {
-  var out = copy series
-  flatten(edit out, depth)
-  out
-}
-
 test "only shallow wiggles are flattened" {
   expect flattened([], 1.0) == []
   expect flattened([0.0, 5.0, 4.5, 5.0, 9.0], 1.0) == [0.0, 5.0, 5.0, 5.0, 9.0]

@@ -1,0 +1,130 @@
+// Keeps a drift out of the oscillations. Where a drift is level, the shallowest wiggle makes
+// turning points, and envelopes through those can take its whole rise or fall for a cycle.
+
+import ./envelopes
+import ./moves { Move, lie_within }
+import ./ripples
+import ./shape
+import ./sift
+import ./spread
+
+// An oscillation may swing this many times as far as the wiggles are deep. With more room, what one
+// oscillation takes of the drift leaves deeper wiggles, which let the next one take more.
+const most_swing = 3.0
+
+// A rhythm on a steep drift makes shallow wiggles too, but they repeat. This many moves are three
+// wiggles and what lies between them.
+const steady_moves = 5
+
+// Where there are too few moves to tell, those that repeat get this many times the usual room.
+const benefit_of_doubt = 4.0
+
+// Returns a remainder without its fastest oscillation, and with its drift.
+pub fn slow_part(remainder: [F64], ripple_depth: F64, settings: sift.Settings) -> List<F64> {
+  claim result.size == remainder.size
+
+  keep_in(sift.slow_part(remainder, ripple_depth, settings), remainder, ripple_depth, settings)
+}
+
+// Returns the proposed slow part of a remainder, unless that makes an oscillation of its drift.
+// Then it returns one that leaves the drift in.
+pub fn keep_in(
+  take proposed: List<F64>,
+  remainder: [F64],
+  ripple_depth: F64,
+  settings: sift.Settings,
+) -> List<F64> {
+  require proposed.size == remainder.size
+  claim result.size == remainder.size
+
+  fast = List.filled_by(remainder.size, i => remainder[i] - proposed[i])
+  swing = ripples.magnitude(fast)
+  if not swing.is_finite() { return proposed }
+
+  all = moves.made_by(remainder)
+  depth = depth_of_wiggles(all, swing / most_swing) else return proposed
+  allowed = most_swing * max(depth, max(swing_of_wiggles(all, depth), steady_swing(fast)))
+  if swing <= allowed { return proposed }
+
+  steep = steep_part(remainder, all, allowed, depth)
+  var wiggles = List.filled_by(remainder.size, i => remainder[i] - steep[i])
+  ripples.flatten(edit wiggles, ripple_depth)
+  var slow = sift.slow_part(wiggles, ripple_depth, settings)
+  for i, edit value in slow { value += steep[i] }
+
+  // Beside a sharp bend, sifting can make new wiggles as fast as it removes them.
+  turns_left = shape.count_turning_points(ripples.flattened(slow, ripple_depth))
+  if turns_left < all.size - 1 { slow } else { without_shallowest(remainder, all, depth) }
+}
+
+// Returns the depth of the wiggles that keep a series from being a trend, or none if they're deeper
+// than `deepest`.
+fn depth_of_wiggles(all: [Move], deepest: F64) -> F64? {
+  levels = all.first_items(1).map(move => move.from) + all.map(move => move.to)
+  if envelopes.can_be_drawn(ripples.flattened(levels, deepest)) { return none }
+
+  var too_shallow = 0.0, enough = deepest
+  for _ in 0..60 {
+    middle = (too_shallow + enough) / 2.0
+    has_wiggles = envelopes.can_be_drawn(ripples.flattened(levels, middle))
+    if has_wiggles { too_shallow = middle } else { enough = middle }
+  }
+
+  enough
+}
+
+// Returns how far an oscillation swings where it's steady, or 0 if it never is. Sifting can follow
+// a rhythm beyond the wiggles that it makes, above all with noise.
+fn steady_swing(fast: [F64]) -> F64 {
+  // Leftover noise would break the cycles up.
+  outline = ripples.flattened(fast, spread.standard_deviation(fast) / 2.0)
+  moves.steady_height(moves.made_by(outline), steady_moves) / 2.0
+}
+
+// Returns how far the rhythm could swing that makes the wiggles, going by those that repeat.
+fn swing_of_wiggles(all: [Move], depth: F64) -> F64 {
+  whole_moves = max(all.size - 2, 0)
+  swing = moves.steady_height(all, min(whole_moves, steady_moves)) / 2.0
+  if whole_moves < steady_moves { min(swing, benefit_of_doubt * depth) } else { swing }
+}
+
+// Returns a curve that makes nearly all of each move that's higher than `allowed`, and is level
+// elsewhere. Without it, the series turns in the same places, and those moves are wiggles too.
+fn steep_part(series: [F64], all: [Move], allowed: F64, depth: F64) -> List<F64> {
+  proved require lie_within(all, series.size)
+  claim result.size == series.size
+
+  var steep = List.filled(series.size, 0.0)
+  for k, move in all {
+    left = min(depth, moves.least_beside(all, k))
+    share = if move.height() > allowed { 1.0 - left / move.height() } else { 0.0 }
+    for i in move.start..=move.end {
+      steep[i] = steep[move.start] + share * (series[i] - move.from)
+    }
+  }
+
+  steep
+}
+
+// Levels off each wiggle that's no deeper than the moves beside it, at its middle. They all go the
+// same way as the shallowest, so that what's taken off is clean.
+fn without_shallowest(series: [F64], all: [Move], depth: F64) -> List<F64> {
+  proved require lie_within(all, series.size)
+  claim result.size == series.size
+
+  var flat = copy series
+  shallowest = all.find_min_by(move => move.height()) else return flat
+  for k in shallowest % 2..all.size by 2 {
+    move = all[k]
+    if move.height() > min(depth, moves.least_beside(all, k)) { continue }
+
+    (level, is_fall) = (move.from / 2.0 + move.to / 2.0, move.to < move.from)
+    for i in all[max(k - 1, 0)].start..=all[min(k + 1, all.size - 1)].end {
+      has_reached = i >= move.start or (series[i] > level) == is_fall
+      has_left = i > move.end and (series[i] > level) == is_fall
+      if has_reached and not has_left { flat[i] = level }
+    }
+  }
+
+  flat
+}
