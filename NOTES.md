@@ -16,7 +16,7 @@
 10. Very large or small samples alone are no reason to refuse to gather, or to group differently.
 11. Every period that I'm given is one over the frequency that goes with it. Where that would be a NaN or an infinity, rule 5 holds, and I get none in its place.
 12. A steady wave of any shape has its own period as its typical period.
-13. Shallow wiggles on a drift don't turn it into an oscillation far larger than they are. README.md gives the rule that tells a drift from a slow rhythm.
+13. Shallow wiggles on a drift don't turn it into an oscillation far larger than they are, with or without noise. README.md gives the rule that tells a drift from a slow rhythm.
 
 ## Other rules
 - Fewer than three turning points are too few for envelopes, so a single cycle stays in the trend.
@@ -25,7 +25,6 @@
 - A wiggle no deeper than 16 × 2^-52 of the largest sample is taken for rounding. It's flattened, and never becomes an oscillation. Below the smallest normal float, that depth stays at 16 of the smallest steps.
 - Every oscillation is sifted at least once, even if the remainder is already clean. So a faint slow rhythm is still separated from a strong fast one.
 - What sifting leaves stays within the range of what it sifted, give or take an eighth of that range. In a silence, a swing is cut off level there.
-- With noise, shallow wiggles don't turn a drift into an oscillation. If sifting would take far more than all that oscillates, and the remainder is a trend but for wiggles no deeper than half the strongest noise, the last oscillation is just those wiggles.
 - A phase that slips backward and then makes up the ground hasn't advanced, so the frequency is 0 through both movements.
 - A phase that seems to slip by over a quarter of a turn as the values cross zero has gone forward by the rest of the turn. What's beyond half a turn is counted in the next samples.
 - A swing is of full size if it goes from half the lowest value of its oscillation or rhythm to half the highest, or back. It's never taken for a slip.

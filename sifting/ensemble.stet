@@ -7,6 +7,7 @@
 
 import parallel
 import random
+import ./drift
 import ./envelopes
 import ./ripples
 import ./sift
@@ -21,8 +22,6 @@ pub type Ensemble {
   noises: List<List<F64>>,
   strength: F64,
   settings: sift.Settings,
-  // The most that any round has multiplied the noise by.
-  strongest_gain: F64 = 0.0,
 }
   claim every noise in @noises { noise.size == @size }
 
@@ -51,12 +50,10 @@ pub fn Ensemble.slow_part(edit self, remainder: [F64], ripple_depth: F64) -> Lis
 
   // Once the noise has run out, all the copies would be the same.
   if not @noises.any(noise => envelopes.can_be_drawn(noise)) {
-    return sift.slow_part(remainder, ripple_depth, @settings)
+    return drift.slow_part(remainder, ripple_depth, @settings)
   }
 
-  oscillating = spread.about_trend(remainder)
-  (gain, settings, pairs) = (@strength * oscillating, @settings, @noises.size)
-  @strongest_gain = max(@strongest_gain, gain)
+  (gain, settings, pairs) = (@strength * spread.about_trend(remainder), @settings, @noises.size)
 
   var average = List.filled(remainder.size, 0.0)
   for start in 0..pairs by batch_size {
@@ -69,29 +66,8 @@ pub fn Ensemble.slow_part(edit self, remainder: [F64], ripple_depth: F64) -> Lis
     }
   }
 
-  // Averaging leaves a little noise behind. Where a drift is level, that can make a third turning
-  // point, and sifting then takes the drift itself, which is far more than all that oscillates.
-  taken = spread.standard_deviation(List.filled_by(remainder.size, i => remainder[i] - average[i]))
-  leftover_noise = @strongest_gain / 2.0
-  if taken > 4.0 * oscillating + leftover_noise {
-    return trend_under_wiggles(remainder, leftover_noise) else average
-  }
-
-  average
-}
-
-// Returns the remainder without its wiggles, if that leaves a trend and none is deeper than
-// `deepest`. The least depth that will do changes the trend least.
-fn trend_under_wiggles(remainder: [F64], deepest: F64) -> List<F64>? {
-  claim if result is some(trend) { trend.size == remainder.size }
-
-  for halvings in reverse 0..=10 {
-    var trend = copy remainder
-    ripples.flatten(edit trend, deepest.ldexp(-halvings))
-    if not envelopes.can_be_drawn(trend) { return trend }
-  }
-
-  none
+  // Averaging leaves a little noise behind, which makes wiggles where a drift is level.
+  drift.keep_in(average, remainder, ripple_depth, settings)
 }
 
 // Sifts one copy with the noise's fastest oscillation added, and one with it subtracted, so that

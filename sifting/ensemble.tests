@@ -78,7 +78,7 @@ test "noise that has only rounding left has run out" {
 test "a wiggle of leftover noise doesn't turn a drift into an oscillation" {
   var remainder = drift(400, :one_cycle, 80.0)
   remainder[100] -= 0.01
-  var ensemble = Ensemble { ..Ensemble(400, 2, 0.2, 0, usual), strongest_gain: 0.2 }
+  var ensemble = Ensemble(400, 2, 0.2, 0, usual)
   expect distance(sift.slow_part(remainder, 0.0, usual), remainder) > 10.0
 
   slow = ensemble.slow_part(remainder, 0.0)
