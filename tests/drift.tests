@@ -1,9 +1,9 @@
 // With noise, a rhythm comes off a drift as well as it does off a level.
 
 import emd { Decomposition, Noise }
-import math
+import math { tau }
 import ./rules { expect_rules_hold }
-import ./signals { Shape, drift, minus, plus, tone, white_noise }
+import ./signals { Shape, distance, drift, median, minus, plus, tone, white_noise }
 
 fn root_mean_square(values: [F64]) -> F64 {
   (math.sum_of(values, value => value * value) / F64(values.size)).sqrt()
@@ -17,7 +17,7 @@ fn miss(found: Decomposition, rhythm: [F64]) -> F64 {
 }
 
 fn median_amplitudes(found: Decomposition) -> List<F64> {
-  found.oscillations.map(oscillation => oscillation.amplitude.sorted()[found.trend.size / 2])
+  found.oscillations.map(oscillation => median(oscillation.amplitude))
 }
 
 fn expect_tone_comes_off(trend: [F64], period: F64, amplitude: F64, allowed_miss: F64, seed: Int) {
@@ -27,7 +27,7 @@ fn expect_tone_comes_off(trend: [F64], period: F64, amplitude: F64, allowed_miss
   expect_rules_hold(series, found)
 
   medians = median_amplitudes(found)
-  expect medians.count(median => 0.9 * amplitude <= median <= 1.1 * amplitude) == 1
+  expect medians.count(each => 0.9 * amplitude <= each <= 1.1 * amplitude) == 1
   expect miss(found, rhythm) < allowed_miss
 }
 
@@ -53,7 +53,7 @@ test "a tone comes off a drift of any shape" {
   expect_rules_hold(series, found)
 
   // Even on a level, a neighbor shares 6% of this tone.
-  expect median_amplitudes(found).count(median => (median / 0.94).is_near(1.0, 0.1)) == 1
+  expect median_amplitudes(found).count(each => (each / 0.94).is_near(1.0, 0.1)) == 1
   expect miss(found, rhythm) < 0.05
 }
 
@@ -84,4 +84,25 @@ test "a rhythm that barely makes turning points isn't taken for leftover noise" 
   rhythm = tone(2000, 40.0)
   series = plus(rhythm, drift(2000, :line, each(280.0, 300.0, 310.0)))
   expect miss(emd.decompose_with_noise(series, Noise { pairs: 5 }), rhythm) < 0.3
+}
+
+test "a yearly cycle comes whole off a station's steep drift" {
+  set_time_limit(120s)
+  line = drift(3650, :line, 10.0 * each(30.0, 35.0, 40.0, 45.0))
+  series = plus(tone(3650, 365.0, 8.0), line)
+  expect distance(emd.decompose(series).trend, line) <= 0.01
+
+  found = emd.decompose_with_noise(series, Noise { seed: each(0..3) })
+  expect_rules_hold(series, found)
+  expect distance(found.trend, line) <= 1.0
+
+  rhythms = emd.gather(found, 1.0).rhythms
+  expect rhythms.size == 1 and 7.2 <= median(rhythms[0].amplitude) <= 8.8
+}
+
+test "a tone comes whole off a gentler drift, whatever the seed" {
+  set_time_limit(120s)
+  series = plus(tone(4000, 275.0), drift(4000, :line, 0.3 * tau * 4000.0 / 275.0))
+  rhythms = emd.gather(emd.decompose_with_noise(series, Noise { seed: each(0..3) }), 1.0).rhythms
+  expect 0.9 <= median(rhythms[0].amplitude) <= 1.1
 }
