@@ -106,3 +106,29 @@ test "a tone comes whole off a gentler drift, whatever the seed" {
   rhythms = emd.gather(emd.decompose_with_noise(series, Noise { seed: each(0..3) }), 1.0).rhythms
   expect 0.9 <= median(rhythms[0].amplitude) <= 1.1
 }
+
+type Period = Int where 16 <= it <= 120
+type Cycles = Int where 4 <= it <= 8
+type Percent = Int where -95 <= it <= 95
+
+// The steepness is the line's slope over the tone's greatest, so it makes all its turning points.
+test "any steady tone comes whole off any line" (
+  period: Period,
+  cycles: Cycles,
+  steepness: Percent,
+  seed: Int,
+) {
+  rhythm = tone(cycles * period, F64(period))
+  series = plus(rhythm, drift(rhythm.size, :line, F64(steepness) / 100.0 * tau * F64(cycles)))
+  found = emd.decompose_with_noise(series, Noise { pairs: 20, seed })
+  expect_rules_hold(series, found)
+  expect miss(found, rhythm) < 0.2
+}
+
+test "it does under a faster tone or hiss, too" {
+  rhythm = tone(1000, 123.4)
+  others = each(tone(1000, 19.6, 0.5), white_noise(1000, 0).map(value => value / 10.0))
+  series = plus(plus(rhythm, others), drift(1000, :line, each(0.5, -0.9) * tau * 1000.0 / 123.4))
+  rhythms = emd.gather(emd.decompose_with_noise(series, Noise { pairs: 20 }), 1.0).rhythms
+  expect rhythms.count(each => distance(each.values, rhythm, margin: 123) < 0.15) == 1
+}
