@@ -17,6 +17,7 @@
 11. Every period that I'm given is one over the frequency that goes with it. Where that would be a NaN or an infinity, rule 5 holds, and I get none in its place.
 12. A steady wave of any shape has its own period as its typical period.
 13. Shallow wiggles on a drift don't turn it into an oscillation far larger than they are, with or without noise. README.md gives the rule that tells a drift from a slow rhythm.
+14. With noise too, a steady rhythm that makes all its turning points on a straight drift comes out whole. Neighbors may share it.
 
 ## Other rules
 - Fewer than three turning points are too few for envelopes, so a single cycle stays in the trend.
@@ -25,6 +26,7 @@
 - A wiggle no deeper than 16 × 2^-52 of the largest sample is taken for rounding. It's flattened, and never becomes an oscillation. Below the smallest normal float, that depth stays at 16 of the smallest steps.
 - Every oscillation is sifted at least once, even if the remainder is already clean. So a faint slow rhythm is still separated from a strong fast one.
 - What sifting leaves stays within the range of what it sifted, give or take an eighth of that range. In a silence, a swing is cut off level there.
+- With noise, a drift counts as straight if the trend that's found without noise strays from its best line by under a fifth of that line's standard deviation, and the line adds over 3% to the series'. If that line would hide what the noise leaves of a rhythm, the last oscillation is sifted without noise.
 - A phase that slips backward and then makes up the ground hasn't advanced, so the frequency is 0 through both movements.
 - A phase that seems to slip by over a quarter of a turn as the values cross zero has gone forward by the rest of the turn. What's beyond half a turn is counted in the next samples.
 - A swing is of full size if it goes from half the lowest value of its oscillation or rhythm to half the highest, or back. It's never taken for a slip.

@@ -108,6 +108,7 @@ To choose the groups yourself, call `emd.gather_groups(found, sample_rate, [[2, 
 ## What to expect
 - **Use noise when a rhythm comes and goes.** Without it, the first oscillation holds the fast rhythm where there is one, and a slower rhythm elsewhere. With it, the parts still add back, but about half aren't clean, the first few may hold only leftover noise, and one rhythm may be shared between neighbors, which `gather` joins. The method is the improved complete ensemble of Colominas, Schlotthauer and Torres (2014).
 - **A drift doesn't make the noise stronger, but a large slow oscillation does.** That counts toward `strength`, so lower it if you want a faint rhythm on top of one. A rhythm that's too faint to make turning points on its drift stays in the trend, with or without noise. The spread is measured about cubics that each span a few of the slowest cycles. So a drift that adds under 3% to it isn't noticed, and one that jumps or bends sharply within those few cycles counts in part.
+- **With noise, a straight drift is taken off before each sifting,** so a rhythm comes off it as whole as it does off a level. A curved drift isn't, and where it's steep, part of a rhythm can stay in the trend.
 - **Shallow wiggles don't turn a drift into an oscillation,** with or without noise. One rule tells a drift from a slow rhythm. If flattening wiggles of some depth would leave fewer than three turning points, what swings over three times that far is drift, and stays in the remainder, unless it repeats. It repeats if three cycles in a row are alike, to within a quarter, in the height and the length of their rises and of their falls. With under six turning points, those that there are have to be alike, and it may then swing only twelve times that far. So the limits are these:
   - A rhythm with under 1¾ cycles may stay in the trend. So may one with under three, on a drift that's over 85% as steep as the rhythm ever is, or on a gentler one if there's hiss too.
   - A lone step or spike stays in the trend, and so does the first cycle of a ring that dies away within two.
@@ -164,10 +165,11 @@ All of this is for `periods()` and `typical_period()`, on any oscillation or rhy
 - Every frequency from 1e-50 to 1e50 has a period, and it's above 0.
 
 ## What's only tested
-A test covers only the series that it tries. REVIEWS.md gives some where noise leaves much of a rhythm in a drifting trend, or where frequencies count too many cycles.
+A test covers only the series that it tries.
 - That a finite series with three or more turning points gets a result, and not a needless `:gave_up` or `:overflow`.
 - That known rhythms come out separately and from fast to slow, with the right frequencies and amplitudes, with and without noise. Where two neighbors share a rhythm, the test adds their amplitudes.
 - That seven shapes of drift leave the noise's strength within 10% of what it is on a level, and that a tone comes off each of them.
+- That with noise, a steady tone comes whole off a line that's up to 95% as steep as it is.
 - That a tone or hiss doesn't turn any of seven drifts that level off into an oscillation, and that slow rhythms still come out.
 - That across a silence, no oscillation swings beyond three times the series' range.
 - That a glitch or an edge at the end of a series doesn't make amplitudes run away.

@@ -25,6 +25,7 @@ import ./sifting/ensemble { Ensemble }
 import ./sifting/extraction
 import ./sifting/shape
 import ./sifting/sift
+import ./sifting/slope
 import ./sifting/stopping { were_all_needed }
 
 pub type Problem = extraction.Problem
@@ -163,9 +164,10 @@ pub fn decompose_with_noise(
   claim terminates
   claim never panics except ["deep recursion"]
 
+  line = slope.straight_drift(series, options.give_up_after, options.settings())
   var ensemble = Ensemble(series.size, noise.pairs, noise.strength, noise.seed, options.settings())
   parts = extraction.extract(series, options.give_up_after, (remainder, ripple_depth) => {
-    ensemble.slow_part(remainder, ripple_depth)
+    slope.slow_part(remainder, line, edit ensemble, ripple_depth)
   })
 
   describe(parts, options.sample_rate)

@@ -21,7 +21,7 @@ pub type Ensemble {
   pub readonly size: Size,
   noises: List<List<F64>>,
   strength: F64,
-  settings: sift.Settings,
+  pub readonly settings: sift.Settings,
 }
   claim every noise in @noises { noise.size == @size }
 

@@ -1,0 +1,79 @@
+// Takes a straight drift out of the way of the noise. Noise shares a rhythm between neighboring
+// oscillations, and on a slope, the share that's left may be too faint to make turning points.
+
+import math
+import ./drift
+import ./ensemble { Ensemble }
+import ./envelopes
+import ./extraction
+import ./ripples
+import ./sift
+import ./spread { standard_deviation }
+
+// Returns the straight line that a series drifts along, less its mean, or zeros if there's none.
+pub fn straight_drift(series: [F64], give_up_after: Int, settings: sift.Settings) -> List<F64> {
+  require give_up_after >= 0
+  claim result.size == series.size
+
+  // A series that's refused without noise may not be with it, and just gets no line.
+  zeros = List.filled(series.size, 0.0)
+  parts = extraction.extract(series, give_up_after, (remainder, ripple_depth) => {
+    drift.slow_part(remainder, ripple_depth, settings)
+  }) catch _ {
+    return zeros
+  }
+
+  // A line would tilt the level parts of a curved drift, which could hide a rhythm there.
+  line = best_line(parts.trend)
+  is_straight = standard_deviation(minus(parts.trend, line)) < standard_deviation(line) / 5.0
+  is_noticed = standard_deviation(series) > 1.03 * standard_deviation(minus(series, line))
+  if is_straight and is_noticed { line } else { zeros }
+}
+
+// Returns a remainder without its fastest oscillation, which is sifted on the level if it can be.
+pub fn slow_part(
+  remainder: [F64],
+  line: [F64],
+  edit ensemble: Ensemble,
+  ripple_depth: F64,
+) -> List<F64> {
+  require line.size == remainder.size, ensemble.size == remainder.size
+  claim result.size == remainder.size and ensemble.size == old ensemble.size
+
+  level = ripples.flattened(minus(remainder, line), ripple_depth)
+  if not envelopes.can_be_drawn(level) { return ensemble.slow_part(remainder, ripple_depth) }
+
+  // If the line hides what's left, extraction stops here, so no share can wait for a neighbor.
+  var slow = ensemble.slow_part(level, ripple_depth)
+  if has_wiggles(slow, ripple_depth) and not has_wiggles(plus(slow, line), ripple_depth) {
+    slow = drift.slow_part(level, ripple_depth, ensemble.settings)
+  }
+
+  plus(slow, line)
+}
+
+// Fits by least squares. Scaling keeps the sums clear of overflow and underflow.
+fn best_line(series: [F64]) -> List<F64> {
+  claim result.size == series.size
+
+  (_, exponent) = ripples.magnitude(series).frexp()
+  times = List.filled_by(series.size, i => F64(i) - F64(series.size - 1) / 2.0)
+  slope = math.dot(times, series.map(value => value.ldexp(-exponent))) / math.dot(times, times)
+  times.map(time => (slope * time).ldexp(exponent))
+}
+
+fn has_wiggles(series: [F64], ripple_depth: F64) -> Bool {
+  envelopes.can_be_drawn(ripples.flattened(series, ripple_depth))
+}
+
+fn plus(a: [F64], b: [F64]) -> List<F64> {
+  require a.size == b.size
+
+  List.filled_by(a.size, i => a[i] + b[i])
+}
+
+fn minus(a: [F64], b: [F64]) -> List<F64> {
+  require a.size == b.size
+
+  List.filled_by(a.size, i => a[i] - b[i])
+}
