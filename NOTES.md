@@ -1,7 +1,7 @@
 # Notes
 
 ## Open questions
-- Is none what you want where a frequency is 0? The ticket on periods doesn't say, and it happens with ordinary samples: at 98 of 3,650 for a rounded yearly cycle. One over 0 is an infinity, which rule 5 forbids, and any other number would break rule 11. So that item is none, and the other samples keep their periods.
+None.
 
 ## Rules that must always hold
 1. The oscillations and the trend add back to my series within rounding, with or without noise.
@@ -14,7 +14,7 @@
 8. An oscillation's frequencies, added up and divided by the sample rate, count its cycles of full size, however long the rest before or after them, and never exceed half its zero crossings plus two. So do a rhythm's. Each stays between 0 and half the sample rate. Cycles that are far fainter than the rest of their oscillation needn't be counted.
 9. When I gather, each oscillation goes into exactly one rhythm or the leftover, so the rhythms, the leftover and the trend add back to my series within rounding.
 10. Very large or small samples alone are no reason to refuse to gather, or to group differently.
-11. Every period that I'm given is one over the frequency that goes with it. Where that would be a NaN or an infinity, rule 5 holds, and I get none in its place.
+11. Every period that I'm given is one over the frequency that goes with it. Where that would be a NaN or an infinity, as for a frequency of 0, rule 5 holds, and I get none in its place.
 12. A steady wave of any shape has its own period as its typical period.
 13. Shallow wiggles on a drift don't turn it into an oscillation far larger than they are, with or without noise. README.md gives the rule that tells a drift from a slow rhythm.
 14. With noise too, a steady rhythm that makes all its turning points on a straight drift comes out whole. Neighbors may share it.

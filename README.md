@@ -106,21 +106,24 @@ To choose the groups yourself, call `emd.gather_groups(found, sample_rate, [[2, 
 | `:overflow` | A rhythm or the leftover is too large for an F64 |
 
 ## What to expect
-- **Use noise when a rhythm comes and goes.** Without it, the first oscillation holds the fast rhythm where there is one, and a slower rhythm elsewhere. With it, the parts still add back, but about half aren't clean, the first few may hold only leftover noise, and one rhythm may be shared between neighbors, which `gather` joins. The method is the improved complete ensemble of Colominas, Schlotthauer and Torres (2014).
-- **A drift doesn't make the noise stronger, but a large slow oscillation does.** That counts toward `strength`, so lower it if you want a faint rhythm on top of one. A rhythm that's too faint to make turning points on its drift stays in the trend, with or without noise. The spread is measured about cubics that each span a few of the slowest cycles. So a drift that adds under 3% to it isn't noticed, and one that jumps or bends sharply within those few cycles counts in part.
+- **Use noise when a rhythm comes and goes.** Without it, the first oscillation holds the fast rhythm where there is one, and a slower rhythm elsewhere. With it, the parts still add back, but about half aren't clean, the first few may hold only leftover noise, and one rhythm may be shared between neighbors, which `gather` joins if they're alike. The method is the improved complete ensemble of Colominas, Schlotthauer and Torres (2014).
+- **A drift doesn't make the noise stronger, but a large slow oscillation does.** That counts toward `strength`, so lower it if you want a faint rhythm on top of one. A rhythm that's too faint to make turning points on its drift stays in the trend, with or without noise, unless hiss makes some for it. The spread is measured about cubics that each span a few of the slowest cycles. So a drift that adds under 3% to it isn't noticed, and one that jumps or bends sharply within those few cycles counts in part.
 - **With noise, a straight drift is taken off before each sifting,** so a rhythm comes off it as whole as it does off a level. A curved drift isn't, and where it's steep, part of a rhythm can stay in the trend.
 - **Shallow wiggles don't turn a drift into an oscillation,** with or without noise. One rule tells a drift from a slow rhythm. If flattening wiggles of some depth would leave fewer than three turning points, what swings over three times that far is drift, and stays in the remainder, unless it repeats. It repeats if three cycles in a row are alike, to within a quarter, in the height and the length of their rises and of their falls. With under six turning points, those that there are have to be alike, and it may then swing only twelve times that far. So the limits are these:
   - A rhythm with under 1¾ cycles may stay in the trend. So may one with under three, on a drift that's over 85% as steep as the rhythm ever is, or on a gentler one if there's hiss too.
-  - A lone step or spike stays in the trend, and so does the first cycle of a ring that dies away within two.
+  - A lone step or spike stays in the trend. So does what sifting misses of a sharp onset, which is most of a ring that dies away within two cycles.
   - A drift that climbs in like steps, at even intervals, may pass for a rhythm.
 - **Trust the middle most.** Envelopes and frequencies are extrapolated near the ends, which affects a cycle or two, and less beyond. So are the frequencies and amplitudes beside a rest, where an oscillation holds a level for longer than a cycle. A silence needn't come out silent. There's nothing to draw envelopes through there, and oscillations can swing to two or three times the series' range and cancel each other. Noise prevents most of that.
 - **Look at the amplitude too.** What sifting misses comes out as extra oscillations. They reach 5% of a tone at about 7 samples to a cycle, and a third of it at 2.5. A frequency means little where its amplitude is near zero.
 - **Average the frequency of a rounded tone.** It may jitter from sample to sample, but the jitter averages out. Where the phase slips backward, the frequency is 0 until the ground is made up. The phase doesn't go around for a cycle that's much fainter than the rest of its oscillation, so the count leaves out a few in a hundred for noise, and the tail of a tone that dies away. Nor does it go around without crossing zero, so cycles that were rounded away aren't counted.
 - **Not every rhythm can be separated.** Rhythms less than about an octave apart come out as one that beats. A rhythm that's too faint to make turning points stays inside the slower one.
+- **One rhythm may be gathered as several.** Without noise, hiss or rounding can split one tone into two rhythms. With noise, a rhythm that sweeps widely may be gathered as several.
+- **Don't average periods.** They're huge wherever the phase nearly stops. Use `typical_period()`, or average the frequencies.
+- **The trend isn't the mean.** Without noise, the trend of rare events or of a long rest lies between the envelopes, far from the mean. A rest can then lengthen the typical period.
 - **A rhythm may absorb hiss.** Only whole groups are set aside, so the hiss in a rhythm's own oscillations stays in it, and so does a neighbor of hiss that was alike enough to be joined.
 - **What sifting misses may pass for a faint rhythm,** if its share reaches `least_share`. Raise that if you don't want faint ones.
 - **The hiss rule is only for white noise.** Noise that's stronger at slow frequencies, such as a random walk, can still come back as rhythms.
-- **Clean up the samples first.** Rounding is judged by the largest sample of all. So a huge marker for a missing value, such as 1e36, makes the rest count as rounding, and it's lost.
+- **Clean up the samples first.** Any marker for a missing value, even −999, spoils the answer. Rounding is judged by the largest sample of all, so a huge one, such as 1e36, makes the rest count as rounding, and it's lost.
 - **Time and memory.** A million samples of white noise took 8 s and 600 MB. Gathering their oscillations took a fifth as long, and the two together 900 MB. With the default noise, 100,000 took 16 s on four cores, and 150 MB.
 
 ## What's proved
