@@ -1,6 +1,7 @@
 // Decomposes and gathers long series, on real threads, and checks the rules that a user relies on.
 
 import emd
+import math { tau }
 import random
 
 fn check(name: Str, series: [F64], found: emd.Decomposition) {
@@ -61,6 +62,21 @@ fn check_gathering(
   }
 }
 
+// The tide stops after an eighth of the series, and its level then rises and levels off.
+fn check_drift_and_rest() {
+  rise = List.filled_by(1_000_000, i => 200.0 / (1.0 + (F64(500_000 - i) / 20_000.0).exp()))
+  tide = List.filled_by(rise.size, i => (tau * F64(min(i, 124_200)) / 12.42).cos())
+  found = emd.decompose(List.filled_by(rise.size, i => rise[i] + tide[i]))
+  cycles = math.sum(found.oscillations[0].frequency)
+  worst = List.filled_by(rise.size, i => (found.trend[i] - rise[i]).abs()).max() else 0.0
+
+  Console.print("a tide and a rest: {cycles} cycles, and the trend is within {worst}")
+  if not cycles.is_near(10_000.0, 2.0) { panic("the tide's cycles weren't counted") }
+
+  // The tide's wiggles are 2 deep, and README.md allows three times that.
+  if not (worst <= 6.0) { panic("the rise isn't the trend") }
+}
+
 fn main() {
   var rng = random.new(1), series = List<F64>()
   for _ in 0..1_000_000 { series.push(rng.normal()) }
@@ -76,4 +92,6 @@ fn main() {
   assisted = emd.decompose_with_noise(part, noise)
   check("ten thousand, with noise", part, assisted)
   if assisted != emd.decompose_with_noise(part, noise) { panic("the same seed gave two answers") }
+
+  check_drift_and_rest()
 }
