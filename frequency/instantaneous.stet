@@ -105,6 +105,7 @@ fn half_turns(x: [F64], angles: [F64]) -> List<Int> {
   var turns_when_full = -1, was_positive_when_full: Bool? = none
   for i, value in x {
     invariant is_positive == was_positive(x[..i]) and -i <= turns <= zero_crossings(x[..i]) <= i
+    invariant if is_positive is none { was_positive_when_full is none }
     invariant turns_when_full + Int(is_positive != was_positive_when_full or is_positive is none)
       <= zero_crossings(x[..i])
     invariant all.size == i and every k, each in all { each <= zero_crossings(x[..k + 1]) }
