@@ -1,6 +1,5 @@
 // Cycles are measured as they are, however long the rest before or after them.
 
-import arrays
 import emd { Oscillation }
 import math { pi }
 import ./by_hand { rhythm_of }
@@ -48,7 +47,8 @@ test "any cycles are measured as they are, between any rests" (
   rests: [Rest; 3],
 ) {
   wave = tone(cycles * period, F64(period), phase: F64(phase))
-  [before, between, after] = arrays.map(rests, rest => List.filled((1 << rest) - 1, wave[0]))
+  held = rests.map(rest => List.filled((1 << rest) - 1, wave[0]))
+  (before, between, after) = (held[0], held[1], held[2])
   rhythm = rhythm_of(before + wave + between + wave + after)
   expect math.sum(rhythm.frequency).is_near(2.0 * F64(cycles), 1.0)
 
