@@ -1,7 +1,7 @@
 # Notes
 
 ## Open questions
-None.
+- Is it right that rule 13 wins over rule 14 for a rhythm with under three cycles, on a line that's over 85% as steep as it ever is? Its two shallow wiggles look like those on a drift that levels off, so most of it stays in the trend, with or without noise.
 
 ## Rules that must always hold
 1. The oscillations and the trend add back to my series within rounding, with or without noise.

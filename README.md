@@ -111,7 +111,7 @@ To choose the groups yourself, call `emd.gather_groups(found, sample_rate, [[2, 
 - **With noise, a straight drift is taken off before each sifting,** so a rhythm comes off it as whole as it does off a level. A curved drift isn't, and where it's steep, part of a rhythm can stay in the trend.
 - **Shallow wiggles don't turn a drift into an oscillation,** with or without noise. One rule tells a drift from a slow rhythm. If flattening wiggles of some depth would leave fewer than three turning points, what swings over three times that far is drift, and stays in the remainder, unless it repeats. It repeats if three cycles in a row are alike, to within a quarter, in the height and the length of their rises and of their falls. With under six turning points, those that there are have to be alike, and it may then swing only twelve times that far. So the limits are these:
   - A rhythm with under 1¾ cycles may stay in the trend. So may one with under three, on a drift that's over 85% as steep as the rhythm ever is, or on a gentler one if there's hiss too.
-  - A lone step or spike stays in the trend. So does what sifting misses of a sharp onset, which is most of a ring that dies away within two cycles.
+  - A lone step or spike that dwarfs the wiggles stays in the trend. So does what sifting misses of a sharp onset, which is most of a ring that dies away within two cycles.
   - A drift that climbs in like steps, at even intervals, may pass for a rhythm.
 - **Trust the middle most.** Envelopes and frequencies are extrapolated near the ends, which affects a cycle or two, and less beyond. So are the frequencies and amplitudes beside a rest, where an oscillation holds a level for longer than a cycle. A silence needn't come out silent. There's nothing to draw envelopes through there, and oscillations can swing to two or three times the series' range and cancel each other. Noise prevents most of that.
 - **Look at the amplitude too.** What sifting misses comes out as extra oscillations. They reach 5% of a tone at about 7 samples to a cycle, and a third of it at 2.5. A frequency means little where its amplitude is near zero.
