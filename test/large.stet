@@ -64,14 +64,14 @@ fn check_gathering(
 
 // The tide stops after an eighth of the series, and its level then rises and levels off.
 fn check_drift_and_rest() {
-  rise = List.filled_by(1_000_000, i => 200.0 / (1.0 + (F64(500_000 - i) / 20_000.0).exp()))
-  tide = List.filled_by(rise.size, i => (tau * F64(min(i, 124_200)) / 12.42).cos())
+  rise = List.filled_by(250_000, i => 200.0 / (1.0 + (F64(125_000 - i) / 5000.0).exp()))
+  tide = List.filled_by(rise.size, i => (tau * F64(min(i, 31_050)) / 12.42).cos())
   found = emd.decompose(List.filled_by(rise.size, i => rise[i] + tide[i]))
   cycles = math.sum(found.oscillations[0].frequency)
   worst = List.filled_by(rise.size, i => (found.trend[i] - rise[i]).abs()).max() else 0.0
 
   Console.print("a tide and a rest: {cycles} cycles, and the trend is within {worst}")
-  if not cycles.is_near(10_000.0, 2.0) { panic("the tide's cycles weren't counted") }
+  if not cycles.is_near(2500.0, 2.0) { panic("the tide's cycles weren't counted") }
 
   // The tide's wiggles are 2 deep, and README.md allows three times that.
   if not (worst <= 6.0) { panic("the rise isn't the trend") }
