@@ -4,13 +4,9 @@ import emd { Decomposition, Noise, Rhythm }
 import math { tau }
 import ./gathering_rules { expect_gathered }
 import ./rules { expect_rules_hold }
-import ./signals { distance, median, plus, tone, white_noise }
+import ./signals { distance, median, plus, rise, tone, white_noise }
 
 fn tide() -> List<F64> { tone(8000, 12.42) }
-
-fn rise(height: F64) -> List<F64> {
-  List.filled_by(8000, i => height / (1.0 + (F64(4000 - i) / 400.0).exp()))
-}
 
 fn cubic() -> List<F64> {
   List.filled_by(8000, i => 200.0 * (F64(i) / 4000.0 - 1.0).powi(3))
@@ -35,7 +31,7 @@ fn expect_tide_and_drift(series: [F64], found: Decomposition, drift: [F64]) {
 }
 
 test "a tide comes off a drift that levels off, rounded or not" {
-  drift = each(rise(200.0), rise(3.0), cubic(), decay())
+  drift = each(rise(8000, 200.0), rise(8000, 3.0), cubic(), decay())
   exact = plus(tide(), drift)
   for series in [exact, exact.map(value => (10.0 * value).round() / 10.0)] {
     expect_tide_and_drift(series, emd.decompose(series), drift)
@@ -44,7 +40,7 @@ test "a tide comes off a drift that levels off, rounded or not" {
 
 test "it does with noise too" {
   set_time_limit(120s)
-  drift = each(rise(200.0), cubic())
+  drift = each(rise(8000, 200.0), cubic())
   series = plus(tide(), drift)
   expect_tide_and_drift(series, emd.decompose_with_noise(series, Noise { seed: 0 }), drift)
 }
@@ -113,7 +109,7 @@ test "nor does faint hiss" (shape: Leveling, height: i8, seed: Int) {
 
 test "a slow rhythm is still found where its drift is level enough" {
   slow = tone(8000, 700.0, 2.0)
-  series = plus(plus(tide(), slow), rise(200.0))
+  series = plus(plus(tide(), slow), rise(8000, 200.0))
   rhythms = rhythms_of(series, emd.decompose(series))
   expect rhythms.size == 2 and distance(rhythms[1].values[..2000], slow[..2000], margin: 350) < 0.2
 }

@@ -113,6 +113,12 @@ test "the options apply with noise too" {
   expect emd.decompose_with_noise(series, few, Options { give_up_after: 1 }) fails :gave_up(1)
 }
 
+test "a series that needs too many oscillations without noise isn't refused with it" {
+  (series, options) = (tone(1000, 4.41), Options { give_up_after: 8 })
+  expect emd.decompose(series, options) fails :gave_up(8)
+  expect checked(series, Noise {}, options).oscillations.size == 7
+}
+
 test "a bad sample, or noise that overflows, is refused" {
   expect emd.decompose_with_noise([0.0, F64.nan()], few) fails :not_finite(1)
   expect emd.decompose_with_noise(tone(50, 8.0, 1e300), Noise {

@@ -55,3 +55,8 @@ pub fn chirp() -> List<F64> {
     (tau * (20.0 * t + 5.0 * t * t)).sin()
   })
 }
+
+// Goes from about 0 to about `height`, most steeply at its middle, and is level at both ends.
+pub fn rise(size: Size, height: F64) -> List<F64> {
+  List.filled_by(size, i => height / (1.0 + (F64(size / 2 - i) / (F64(size) / 20.0)).exp()))
+}
