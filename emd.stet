@@ -20,12 +20,10 @@ import ./sifting/adding_back { adds_back }
 import ./sifting/definitions {
   is_all_trend, is_finite_series, is_first_not_finite, turning_points, zero_crossings,
 }
-import ./sifting/drift
-import ./sifting/ensemble { Ensemble }
 import ./sifting/extraction
+import ./sifting/methods
 import ./sifting/shape
 import ./sifting/sift
-import ./sifting/slope
 import ./sifting/stopping { were_all_needed }
 
 pub type Problem = extraction.Problem
@@ -128,10 +126,7 @@ pub fn decompose(series: [F64], options: Options = Options {}) -> Decomposition 
   claim terminates
   claim never panics except ["deep recursion"]
 
-  parts = extraction.extract(series, options.give_up_after, (remainder, ripple_depth) => {
-    drift.slow_part(remainder, ripple_depth, options.settings())
-  })
-
+  parts = methods.without_noise(series, options.give_up_after, options.settings())
   describe(parts, options.sample_rate)
 }
 
@@ -164,12 +159,7 @@ pub fn decompose_with_noise(
   claim terminates
   claim never panics except ["deep recursion"]
 
-  line = slope.straight_drift(series, options.give_up_after, options.settings())
-  var ensemble = Ensemble(series.size, noise.pairs, noise.strength, noise.seed, options.settings())
-  parts = extraction.extract(series, options.give_up_after, (remainder, ripple_depth) => {
-    slope.slow_part(remainder, line, edit ensemble, ripple_depth)
-  })
-
+  parts = methods.with_noise(series, noise, options.give_up_after, options.settings())
   describe(parts, options.sample_rate)
 }
 

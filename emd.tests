@@ -1,5 +1,6 @@
 import math { tau }
 import random
+import ./sifting/ensemble { Ensemble }
 import ./tests/rules { expect_rules_hold, count_turns }
 import ./tests/signals { distance, minus, plus, tone, white_noise }
 
@@ -135,7 +136,7 @@ test "every setting reaches the sifting with noise" {
   noise = Noise { pairs: 3, strength: 0.4, seed: 9 }
   found = decompose_with_noise(series, noise, Options { tolerance, max_sifts })
   var ensemble = Ensemble(100, 3, 0.4, 9, sift.Settings { tolerance, max_sifts })
-  slow = ensemble.slow_part(series, 0.0)
+  slow = ensemble.average_with_noise(series, 0.0)
   expect distance(found.oscillations[0].values, minus(series, slow)) < 1e-12
 }
 

@@ -19,8 +19,12 @@ const steady_moves = 5
 // Where there are too few moves to tell, those that repeat get this many times the usual room.
 const benefit_of_doubt = 4.0
 
-// Returns a remainder without its fastest oscillation, and with its drift.
-pub fn slow_part(remainder: [F64], ripple_depth: F64, settings: sift.Settings) -> List<F64> {
+// Returns a remainder's slow part, without noise, and with the remainder's drift still in it.
+pub fn sift_keeping_drift(
+  remainder: [F64],
+  ripple_depth: F64,
+  settings: sift.Settings,
+) -> List<F64> {
   claim result.size == remainder.size
 
   keep_in(sift.slow_part(remainder, ripple_depth, settings), remainder, ripple_depth, settings)

@@ -41,8 +41,9 @@ pub fn Ensemble.new(
   Ensemble { size, noises, strength, settings }
 }
 
-// Returns the remainder without its fastest oscillation, and moves on to the noise's next scale.
-pub fn Ensemble.slow_part(edit self, remainder: [F64], ripple_depth: F64) -> List<F64> {
+// Returns the average slow part of a remainder's noisy copies, and moves on to the noise's next
+// scale.
+pub fn Ensemble.average_with_noise(edit self, remainder: [F64], ripple_depth: F64) -> List<F64> {
   require remainder.size == @size
   claim result.size == @size and @size == old @size
   claim never panics
@@ -50,7 +51,7 @@ pub fn Ensemble.slow_part(edit self, remainder: [F64], ripple_depth: F64) -> Lis
 
   // Once the noise has run out, all the copies would be the same.
   if not @noises.any(noise => envelopes.can_be_drawn(noise)) {
-    return drift.slow_part(remainder, ripple_depth, @settings)
+    return drift.sift_keeping_drift(remainder, ripple_depth, @settings)
   }
 
   (gain, settings, pairs) = (@strength * spread.about_trend(remainder), @settings, @noises.size)

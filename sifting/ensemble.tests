@@ -20,7 +20,7 @@ test "each round averages over every pair, with the noise's next oscillation" {
       noise = left
     }
 
-    remainder = ensemble.slow_part(remainder, 0.0)
+    remainder = ensemble.average_with_noise(remainder, 0.0)
     expect distance(remainder, total.map(value => value / F64(2 * pairs))) < 1e-12
   }
 }
@@ -54,20 +54,20 @@ test "once the noise has run out, sifting goes on without it" {
   series = plus(tone(120, 9.0), tone(120, each(17.0, 31.0)))
   settings = each(usual, loose)
   var ensemble = Ensemble { size: 120, noises: [List.filled(120, 1.0)], strength: 0.2, settings }
-  expect ensemble.slow_part(series, 0.0) == sift.slow_part(series, 0.0, settings)
+  expect ensemble.average_with_noise(series, 0.0) == sift.slow_part(series, 0.0, settings)
 }
 
 test "the noise is still added while any pair has some left" {
   series = plus(tone(120, 9.0), tone(120, 31.0))
   (spent, fresh) = (List.filled(120, 1.0), white_noise(120, 0, 0))
   var alone = Ensemble { size: 120, noises: [fresh], strength: 0.2, settings: usual }
-  (noisy, plain) = (alone.slow_part(series, 0.0), sift.slow_part(series, 0.0, usual))
+  (noisy, plain) = (alone.average_with_noise(series, 0.0), sift.slow_part(series, 0.0, usual))
   expect distance(noisy, plain) > 0.01
 
   noises: List<List<F64>> = if each(true, false) { [spent, fresh] } else { [fresh, spent] }
   var mixed = Ensemble { size: 120, noises, strength: 0.2, settings: usual }
   average = plus(noisy, plain).map(value => value / 2.0)
-  expect distance(mixed.slow_part(series, 0.0), average) < 1e-12
+  expect distance(mixed.average_with_noise(series, 0.0), average) < 1e-12
 }
 
 test "noise that has only rounding left has run out" {
@@ -81,6 +81,6 @@ test "a wiggle of leftover noise doesn't turn a drift into an oscillation" {
   var ensemble = Ensemble(400, 2, 0.2, 0, usual)
   expect distance(sift.slow_part(remainder, 0.0, usual), remainder) > 10.0
 
-  slow = ensemble.slow_part(remainder, 0.0)
+  slow = ensemble.average_with_noise(remainder, 0.0)
   expect distance(slow, remainder) < 0.01 and not envelopes.can_be_drawn(slow)
 }

@@ -5,33 +5,24 @@ import math
 import ./drift
 import ./ensemble { Ensemble }
 import ./envelopes
-import ./extraction
 import ./ripples
-import ./sift
 import ./spread { standard_deviation }
 
 // Returns the straight line that a series drifts along, less its mean, or zeros if there's none.
-pub fn straight_drift(series: [F64], give_up_after: Int, settings: sift.Settings) -> List<F64> {
-  require give_up_after >= 0
+pub fn straight_drift(series: [F64], trend: [F64]) -> List<F64> {
+  require trend.size == series.size
   claim result.size == series.size
 
-  // A series that's refused without noise may not be with it, and just gets no line.
-  zeros = List.filled(series.size, 0.0)
-  parts = extraction.extract(series, give_up_after, (remainder, ripple_depth) => {
-    drift.slow_part(remainder, ripple_depth, settings)
-  }) catch _ {
-    return zeros
-  }
-
   // A line would tilt the level parts of a curved drift, which could hide a rhythm there.
-  line = best_line(parts.trend)
-  is_straight = standard_deviation(minus(parts.trend, line)) < standard_deviation(line) / 5.0
+  line = best_line(trend)
+  is_straight = standard_deviation(minus(trend, line)) < standard_deviation(line) / 5.0
   is_noticed = standard_deviation(series) > 1.03 * standard_deviation(minus(series, line))
-  if is_straight and is_noticed { line } else { zeros }
+  if is_straight and is_noticed { line } else { List.filled(series.size, 0.0) }
 }
 
-// Returns a remainder without its fastest oscillation, which is sifted on the level if it can be.
-pub fn slow_part(
+// Returns a remainder's slow part, with noise. The line is taken off for the sifting, unless that
+// leaves nothing to sift.
+pub fn sift_on_the_level(
   remainder: [F64],
   line: [F64],
   edit ensemble: Ensemble,
@@ -41,12 +32,14 @@ pub fn slow_part(
   claim result.size == remainder.size and ensemble.size == old ensemble.size
 
   level = ripples.flattened(minus(remainder, line), ripple_depth)
-  if not envelopes.can_be_drawn(level) { return ensemble.slow_part(remainder, ripple_depth) }
+  if not envelopes.can_be_drawn(level) {
+    return ensemble.average_with_noise(remainder, ripple_depth)
+  }
 
   // If the line hides what's left, extraction stops here, so no share can wait for a neighbor.
-  var slow = ensemble.slow_part(level, ripple_depth)
+  var slow = ensemble.average_with_noise(level, ripple_depth)
   if has_wiggles(slow, ripple_depth) and not has_wiggles(plus(slow, line), ripple_depth) {
-    slow = drift.slow_part(level, ripple_depth, ensemble.settings)
+    slow = drift.sift_keeping_drift(level, ripple_depth, ensemble.settings)
   }
 
   plus(slow, line)
