@@ -19,6 +19,10 @@ const steady_moves = 5
 // Where there are too few moves to tell, those that repeat get this many times the usual room.
 const benefit_of_doubt = 4.0
 
+// What keeps a remainder from being a trend. Flattening its `moves` by `depth` would make it one.
+// An oscillation that's taken off it may swing as far as `allowed_swing`.
+data Wiggles { moves: List<Move>, depth: F64, allowed_swing: F64 }
+
 // Returns a remainder's slow part, without noise, and with the remainder's drift still in it.
 pub fn sift_keeping_drift(
   remainder: [F64],
@@ -41,37 +45,60 @@ pub fn keep_in(
   require proposed.size == remainder.size
   claim result.size == remainder.size
 
+  wiggles = wiggles_outswung_by(proposed, remainder) else return proposed
+  slow = sift_wiggles_alone(remainder, wiggles, ripple_depth, settings)
+
+  // Beside a sharp bend, sifting can make new wiggles as fast as it removes them. Leveling is
+  // cruder, but always gets somewhere.
+  turns_left = shape.count_turning_points(ripples.flattened(slow, ripple_depth))
+  if turns_left < moves.turning_points_between(wiggles.moves) { return slow }
+  without_shallowest(remainder, wiggles.moves, wiggles.depth)
+}
+
+// Returns the remainder's wiggles if the proposal takes off an oscillation that swings further than
+// they allow, or none if the proposal can stand.
+fn wiggles_outswung_by(proposed: [F64], remainder: [F64]) -> Wiggles? {
+  require proposed.size == remainder.size
+  claim if result is some(wiggles) { lie_within(wiggles.moves, remainder.size) }
+
   fast = List.filled_by(remainder.size, i => remainder[i] - proposed[i])
   swing = ripples.magnitude(fast)
-  if not swing.is_finite() { return proposed }
+  if not swing.is_finite() { return none }
 
   all = moves.made_by(remainder)
-  depth = depth_of_wiggles(all, swing / most_swing) else return proposed
-  allowed = most_swing * max(depth, max(swing_of_wiggles(all, depth), steady_swing(fast)))
-  if swing <= allowed { return proposed }
+  depth = try depth_of_wiggles(all, swing / most_swing)
+  allowed_swing = most_swing * max(depth, max(swing_of_wiggles(all, depth), steady_swing(fast)))
+  if swing <= allowed_swing { none } else { Wiggles { moves: all, depth, allowed_swing } }
+}
 
-  steep = steep_part(remainder, all, allowed, depth)
-  var wiggles = List.filled_by(remainder.size, i => remainder[i] - steep[i])
-  ripples.flatten(edit wiggles, ripple_depth)
-  var slow = sift.slow_part(wiggles, ripple_depth, settings)
+// Returns the slow part that's left if the remainder's steep moves are set aside for the sifting.
+fn sift_wiggles_alone(
+  remainder: [F64],
+  wiggles: Wiggles,
+  ripple_depth: F64,
+  settings: sift.Settings,
+) -> List<F64> {
+  proved require lie_within(wiggles.moves, remainder.size)
+  claim result.size == remainder.size
+
+  steep = steep_part(remainder, wiggles.moves, wiggles.allowed_swing, wiggles.depth)
+  var gentle = List.filled_by(remainder.size, i => remainder[i] - steep[i])
+  ripples.flatten(edit gentle, ripple_depth)
+  var slow = sift.slow_part(gentle, ripple_depth, settings)
   for i, edit value in slow { value += steep[i] }
-
-  // Beside a sharp bend, sifting can make new wiggles as fast as it removes them.
-  turns_left = shape.count_turning_points(ripples.flattened(slow, ripple_depth))
-  if turns_left < all.size - 1 { slow } else { without_shallowest(remainder, all, depth) }
+  slow
 }
 
 // Returns the depth of the wiggles that keep a series from being a trend, or none if they're deeper
 // than `deepest`.
 fn depth_of_wiggles(all: [Move], deepest: F64) -> F64? {
   levels = all.first_items(1).map(move => move.from) + all.map(move => move.to)
-  if envelopes.can_be_drawn(ripples.flattened(levels, deepest)) { return none }
+  if envelopes.has_wiggles(levels, deepest) { return none }
 
   var too_shallow = 0.0, enough = deepest
   for _ in 0..60 {
     middle = (too_shallow + enough) / 2.0
-    has_wiggles = envelopes.can_be_drawn(ripples.flattened(levels, middle))
-    if has_wiggles { too_shallow = middle } else { enough = middle }
+    if envelopes.has_wiggles(levels, middle) { too_shallow = middle } else { enough = middle }
   }
 
   enough

@@ -1,6 +1,7 @@
 // Draws the envelopes through a series' peaks and troughs.
 
 import ./definitions { turning_points }
+import ./ripples
 import ./shape { Point, Turns, count_turning_points }
 import ./spline
 
@@ -11,6 +12,11 @@ pub fn can_be_drawn(series: [F64]) -> Bool {
   claim result == (turning_points(series) >= 3)
 
   count_turning_points(series) >= fewest_turning_points
+}
+
+// Says whether envelopes could still be drawn once the wiggles up to `depth` were flattened.
+pub fn has_wiggles(series: [F64], depth: F64) -> Bool {
+  can_be_drawn(ripples.flattened(series, depth))
 }
 
 // Returns the average of the upper and lower envelopes at each sample.

@@ -30,6 +30,9 @@ pub spec fn lie_within(moves: [Move], size: Int) -> Bool {
 
 pub fn Move.height(self) -> F64 { (@to - @from).abs() }
 
+// Each move but the last ends at a turning point.
+pub fn turning_points_between(moves: [Move]) -> Size { max(moves.size - 1, 0) }
+
 // Returns the height of the lower of the moves before and after move k.
 pub fn least_beside(moves: [Move], k: Size) -> F64 {
   [k - 1, k + 1].filter_map(beside => moves.get(beside)?.height()).min() else F64.infinity()

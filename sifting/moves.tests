@@ -1,8 +1,15 @@
+import ../tests/rules { count_turns }
+
 fn heights(series: [F64]) -> List<F64> { made_by(series).map(move => move.height()) }
 
 test "moves run from one turning point to the next, through any pause" {
   expect heights([]) == [] and heights([3.0]) == [0.0]
   expect heights([0.0, 1.0, 1.0, 4.0, 4.0, 2.0, 3.0]) == [4.0, 2.0, 1.0]
+}
+
+test "there's a turning point between each move and the next" (levels: List<i8>) {
+  series = levels.map(level => F64(level))
+  expect turning_points_between(made_by(series)) == count_turns(series)
 }
 
 test "the move beside an end has only one neighbor" {

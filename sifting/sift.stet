@@ -36,21 +36,21 @@ fn sum_of_midlines(series: [F64], ripple_depth: F64, settings: Settings) -> List
     }
 
     // There's always one full sift, or a faint slow rhythm would stay inside a strong fast one.
-    var drift = List<F64>()
+    var midline = List<F64>()
     if not is_centered {
-      drift = envelopes.midline(fast, turns, :smooth)
-      cut_off(edit drift, slow, limits)
-      is_centered = sifts_done > 0 and total_size(drift) <= settings.tolerance * total_size(fast)
+      midline = envelopes.midline(fast, turns, :smooth)
+      cut_off(edit midline, slow, limits)
+      is_centered = sifts_done > 0 and total_size(midline) <= settings.tolerance * total_size(fast)
     }
 
     if is_centered {
       if shape.is_clean(fast) { break }
-      drift = midline_near_riding_waves(fast, turns)
-      cut_off(edit drift, slow, limits)
+      midline = midline_near_riding_waves(fast, turns)
+      cut_off(edit midline, slow, limits)
     }
 
     for i in 0..series.size {
-      slow[i] += drift[i]
+      slow[i] += midline[i]
       fast[i] = series[i] - slow[i]
     }
 
@@ -70,13 +70,13 @@ fn slow_limits(series: [F64]) -> (F64, F64) {
   (low - room, high + room)
 }
 
-// Drops any drift that would take the slow part beyond its limits. No sift could remove that drift,
-// so it mustn't count against the tolerance.
-fn cut_off(edit drift: [F64], slow: [F64], limits: (F64, F64)) {
-  require drift.size == slow.size
+// Drops whatever of a midline would take the slow part beyond its limits. No sift could remove
+// that, so it mustn't count against the tolerance.
+fn cut_off(edit midline: [F64], slow: [F64], limits: (F64, F64)) {
+  require midline.size == slow.size
 
   (lowest, highest) = limits
-  for i, edit step in drift { step = step.clamp(lowest - slow[i], highest - slow[i]) }
+  for i, edit step in midline { step = step.clamp(lowest - slow[i], highest - slow[i]) }
 }
 
 // A long series nearly always has a riding wave somewhere, and each sift of all of it makes a few

@@ -44,10 +44,10 @@ test "sifting stops as soon as the envelopes' average is within the tolerance" {
   var slow = List.filled(600, 0.0), sifts = 0
   loop {
     fast = minus(series, slow)
-    drift = envelopes.midline(fast, shape.find_turns(fast), :smooth)
-    ratio = drift.map(value => value.abs()).sum() / fast.map(value => value.abs()).sum()
+    midline = envelopes.midline(fast, shape.find_turns(fast), :smooth)
+    ratio = midline.map(value => value.abs()).sum() / fast.map(value => value.abs()).sum()
     if sifts > 0 and ratio <= tolerance { break }
-    slow = plus(slow, drift)
+    slow = plus(slow, midline)
     sifts += 1
   }
 
@@ -57,9 +57,9 @@ test "sifting stops as soon as the envelopes' average is within the tolerance" {
 test "a riding wave is sifted only where it is" {
   var series = List.filled_by(41, i => if i % 2 == 0 { 1.0 } else { -0.9 })
   series[20] = -0.5
-  drift = midline_near_riding_waves(series, shape.find_turns(series))
-  expect drift[20].is_near(-0.7, 1e-12)
-  expect (drift[..17] + drift[24..]).all(value => value == 0.0)
+  midline = midline_near_riding_waves(series, shape.find_turns(series))
+  expect midline[20].is_near(-0.7, 1e-12)
+  expect (midline[..17] + midline[24..]).all(value => value == 0.0)
 }
 
 test "what's sifted out of noise is clean" {

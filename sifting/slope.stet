@@ -4,9 +4,12 @@
 import math
 import ./drift
 import ./ensemble { Ensemble }
-import ./envelopes
+import ./envelopes { has_wiggles }
 import ./ripples
-import ./spread { standard_deviation }
+import ./spread { least_noticed, standard_deviation }
+
+// A trend is straight if its best line spreads over this many times as widely as it strays from it.
+const least_straightness = 5.0
 
 // Returns the straight line that a series drifts along, less its mean, or zeros if there's none.
 pub fn straight_drift(series: [F64], trend: [F64]) -> List<F64> {
@@ -15,8 +18,9 @@ pub fn straight_drift(series: [F64], trend: [F64]) -> List<F64> {
 
   // A line would tilt the level parts of a curved drift, which could hide a rhythm there.
   line = best_line(trend)
-  is_straight = standard_deviation(minus(trend, line)) < standard_deviation(line) / 5.0
-  is_noticed = standard_deviation(series) > 1.03 * standard_deviation(minus(series, line))
+  is_straight =
+    standard_deviation(minus(trend, line)) < standard_deviation(line) / least_straightness
+  is_noticed = standard_deviation(series) > least_noticed * standard_deviation(minus(series, line))
   if is_straight and is_noticed { line } else { List.filled(series.size, 0.0) }
 }
 
@@ -53,10 +57,6 @@ fn best_line(series: [F64]) -> List<F64> {
   times = List.filled_by(series.size, i => F64(i) - F64(series.size - 1) / 2.0)
   slope = math.dot(times, series.map(value => value.ldexp(-exponent))) / math.dot(times, times)
   times.map(time => (slope * time).ldexp(exponent))
-}
-
-fn has_wiggles(series: [F64], ripple_depth: F64) -> Bool {
-  envelopes.can_be_drawn(ripples.flattened(series, ripple_depth))
 }
 
 fn plus(a: [F64], b: [F64]) -> List<F64> {

@@ -8,6 +8,10 @@ import math
 import ./envelopes
 import ./ripples
 
+// A drift is only noticed if it multiplies a series' standard deviation by more than this. A curve
+// that's fitted to a series takes up a little of an oscillation too, even where there's no drift.
+pub const least_noticed = 1.03
+
 // Returns the standard deviation of what oscillates in a series.
 pub fn about_trend(series: [F64]) -> F64 {
   claim never panics
@@ -17,9 +21,7 @@ pub fn about_trend(series: [F64]) -> F64 {
   (_, exponent) = ripples.magnitude(series).frexp()
   scaled = series.map(value => value.ldexp(-exponent))
   (oscillating, whole) = (about_fitting_stretches(scaled), standard_deviation(scaled))
-
-  // The cubics also take up a little of an oscillation, so a difference this small isn't a drift.
-  spread = if whole <= 1.03 * oscillating { whole } else { oscillating }
+  spread = if whole <= least_noticed * oscillating { whole } else { oscillating }
   spread.ldexp(exponent)
 }
 
@@ -35,9 +37,7 @@ fn about_fitting_stretches(series: [F64]) -> F64 {
     wider = about_cubics(series, length)
 
     // Wiggles this shallow can't account for the wider spread, which must come from the drift.
-    var turning = copy outline
-    ripples.flatten(edit turning, wider / 4.0)
-    if not envelopes.can_be_drawn(turning) { break }
+    if not envelopes.has_wiggles(outline, wider / 4.0) { break }
 
     spread = wider
     outline = halved(outline)
