@@ -1,22 +1,17 @@
 import math { tau }
 import random
 import ./sifting/ensemble { Ensemble }
+import ./tests/checked
 import ./tests/rules { expect_rules_hold, count_turns }
 import ./tests/signals { distance, minus, plus, tone, white_noise }
 
 // With so few levels, generated series are full of flat runs and zeros.
 type Level = Int where -2 <= it <= 2
 
-fn checked(series: [F64], options: Options = Options {}) -> Decomposition {
-  found = decompose(series, options)
-  expect_rules_hold(series, found, options.sample_rate)
-  found
-}
-
 test "three tones and a slope come apart, from fast to slow" {
   tones = [tone(3000, 16.0), tone(3000, 90.0, 2.0), tone(3000, 500.0, 1.5)]
   slope = List.filled_by(3000, i => F64(i) / 1000.0)
-  found = checked(plus(plus(tones[0], tones[1]), plus(tones[2], slope)))
+  found = checked.decompose(plus(plus(tones[0], tones[1]), plus(tones[2], slope)))
   for k, expected in tones {
     expect found.oscillations[k].is_clean
     expect distance(found.oscillations[k].values, expected, margin: 600) < 0.05
@@ -29,7 +24,7 @@ test "two changing rhythms each get their own frequency and amplitude" {
   times = List.filled_by(4000, i => F64(i) / 1000.0)
   speeding = times.map(t => (tau * (20.0 * t + 5.0 * t * t)).sin())
   swelling = times.map(t => (1.0 + t / 4.0) * (tau * 4.0 * t).sin())
-  found = checked(plus(speeding, swelling), Options { sample_rate: 1000.0 })
+  found = checked.decompose(plus(speeding, swelling), Options { sample_rate: 1000.0 })
 
   (fast, slow) = (found.oscillations[0], found.oscillations[1])
   expect distance(fast.frequency, times.map(t => 20.0 + 10.0 * t), margin: 500) < 1.0
@@ -43,13 +38,13 @@ test "two changing rhythms each get their own frequency and amplitude" {
 test "a last sample that's a little off doesn't change the amplitude cycles earlier" {
   var series = tone(4000, 1000.0)
   series[3999] += 0.2
-  amplitude = checked(series).oscillations[0].amplitude
+  amplitude = checked.decompose(series).oscillations[0].amplitude
   expect distance(amplitude[..2000], List.filled(2000, 1.0)) < 0.05
 }
 
 test "a tone on a level gives one oscillation, and none made of rounding" {
   level = each(0.0, 0.1, -7.3, 1e6)
-  found = checked(tone(1000, 40.0).map(value => value + level))
+  found = checked.decompose(tone(1000, 40.0).map(value => value + level))
   expect found.oscillations.size == 1
   expect distance(found.trend, List.filled(1000, level)) < 1e-8
 }
@@ -57,18 +52,18 @@ test "a tone on a level gives one oscillation, and none made of rounding" {
 test "a series with too few turning points is all trend" {
   cases: List<List<F64>> = [[], [4.0], [4.0, 4.0, 4.0], [1e-300, 1e-200, 1.0], tone(50, 50.0)]
   for series in cases {
-    expect checked(series) == Decomposition { oscillations: [], trend: series }
+    expect checked.decompose(series) == Decomposition { oscillations: [], trend: series }
   }
 }
 
 test "three turning points are enough" {
-  found = checked([1.0, 3.0, -1.0, 3.0, 1.0])
+  found = checked.decompose([1.0, 3.0, -1.0, 3.0, 1.0])
   expect found.oscillations.map(oscillation => oscillation.values) == [[0.0, 2.0, -2.0, 2.0, 0.0]]
   expect found.trend == [1.0, 1.0, 1.0, 1.0, 1.0]
 }
 
 test "noise splits into clean oscillations, each slower than the last" {
-  found = checked(white_noise(1000, each(0..5)))
+  found = checked.decompose(white_noise(1000, each(0..5)))
   expect 6 <= found.oscillations.size <= 10
   expect found.oscillations.all(oscillation => oscillation.is_clean)
   expect found.oscillations.map(oscillation => -count_turns(oscillation.values)).is_sorted()
@@ -81,7 +76,7 @@ test "scattered spikes split into clean oscillations" {
     spikes.push(if rng.chance(0.02) { rng.normal() } else { 0.0 })
   }
 
-  expect checked(spikes).oscillations.all(oscillation => oscillation.is_clean)
+  expect checked.decompose(spikes).oscillations.all(oscillation => oscillation.is_clean)
 }
 
 // Between spikes this far apart, the slow part often reaches its limits.
@@ -91,7 +86,7 @@ test "rare spikes split into clean oscillations" {
     spikes.push(if rng.chance(0.005) { rng.normal() } else { 0.0 })
   }
 
-  expect checked(spikes).oscillations.all(oscillation => oscillation.is_clean)
+  expect checked.decompose(spikes).oscillations.all(oscillation => oscillation.is_clean)
 }
 
 fn ring_down(size: Size, period: F64, decay_time: F64) -> List<F64> {
@@ -100,7 +95,7 @@ fn ring_down(size: Size, period: F64, decay_time: F64) -> List<F64> {
 }
 
 test "a tone that dies away to nothing comes out clean" {
-  oscillations = checked(ring_down(500, 18.0, 15.0)).oscillations
+  oscillations = checked.decompose(ring_down(500, 18.0, 15.0)).oscillations
   expect not oscillations.is_empty() and oscillations.all(oscillation => oscillation.is_clean)
 }
 
@@ -110,12 +105,13 @@ test "every oscillation comes out clean, whatever size of wiggle meets rounding"
   faint = noise.map(value => 1.0 + F64(10 + 3 * seed) * F64.epsilon() * value)
   fading = List.filled_by(100, i => noise[i].ldexp(-i))
   for series in [faint, fading, ring_down(500, F64(5 + seed), 15.0)] {
-    expect checked(series).oscillations.all(oscillation => oscillation.is_clean)
+    expect checked.decompose(series).oscillations.all(oscillation => oscillation.is_clean)
   }
 }
 
 test "an oscillation that runs out of sifts isn't marked clean" {
-  expect not checked(white_noise(1000, 0), Options { max_sifts: 1 }).oscillations[0].is_clean
+  found = checked.decompose(white_noise(1000, 0), Options { max_sifts: 1 })
+  expect not found.oscillations[0].is_clean
 }
 
 // A tolerance and a number of sifts. The first pair stops by its tolerance, and the second by its
@@ -125,7 +121,7 @@ const unusual = [(0.3, 1000), (1e-9, 3)]
 test "the caller's tolerance and sifts reach the sifting" {
   (tolerance, max_sifts) = each(unusual)
   series = white_noise(100, 0)
-  found = checked(series, Options { tolerance, max_sifts })
+  found = checked.decompose(series, Options { tolerance, max_sifts })
   slow = sift.slow_part(series, 0.0, sift.Settings { tolerance, max_sifts })
   expect distance(found.oscillations[0].values, minus(series, slow)) < 1e-12
 }
@@ -142,8 +138,8 @@ test "every setting reaches the sifting with noise" {
 
 test "turning a series over or around does the same to its parts" {
   series = white_noise(200, each(0..3))
-  found = checked(series)
-  turned = checked(series.reversed().map(value => -value))
+  found = checked.decompose(series)
+  turned = checked.decompose(series.reversed().map(value => -value))
   expect turned.oscillations.size == found.oscillations.size
   for k, oscillation in turned.oscillations {
     restored = oscillation.values.reversed().map(value => -value)
@@ -159,40 +155,41 @@ test "the first sample that isn't finite is named" {
 
 test "the largest and smallest floats are decomposed" {
   size = each(1e308, 1e-308, 1e-321)
-  found = checked([size, -size, size, -size, size, -size])
+  found = checked.decompose([size, -size, size, -size, size, -size])
   expect found.oscillations.size == 1
 }
 
 test "wiggles the size of rounding end in the trend, even among the smallest floats" {
   (level, spacing) = each((1.0, F64.epsilon()), (0.0, 5e-324))
   wiggles = white_noise(100, 0).map(value => (value.abs() * 50.0).round())
-  expect checked(wiggles.map(value => level + value * spacing)).oscillations.size <= 5
-  expect checked([0.0, 1.0, 0.0, 1.0, 0.0].map(value => level + value * spacing)).oscillations == []
+  expect checked.decompose(wiggles.map(value => level + value * spacing)).oscillations.size <= 5
+  one_step = [0.0, 1.0, 0.0, 1.0, 0.0].map(value => level + value * spacing)
+  expect checked.decompose(one_step).oscillations == []
 }
 
 test "a wiggle is rounding up to 16 epsilons of the largest sample, and no further" {
   top = each(1.0, -1.0).ldexp(each(0, -900, 900))
   for (epsilons, count) in [(16.0, 0), (16.5, 1)] {
     dip = top * (1.0 - epsilons * F64.epsilon())
-    expect checked([top, dip, top, dip, top]).oscillations.size == count
+    expect checked.decompose([top, dip, top, dip, top]).oscillations.size == count
   }
 }
 
 test "among the smallest floats, a wiggle is rounding up to 16 steps, and no further" {
   for (steps, count) in [(16.0, 0), (17.0, 1)] {
     peak = steps * 5e-324
-    expect checked([0.0, peak, 0.0, peak, 0.0]).oscillations.size == count
+    expect checked.decompose([0.0, peak, 0.0, peak, 0.0]).oscillations.size == count
   }
 }
 
 test "rounding in the work leaves no wiggles in the parts" {
   series = List.filled_by(each(20..60), i => 0.1 + if i % 3 == 0 { 0.7 } else { 0.0 })
-  expect checked(series).oscillations.size == 1
+  expect checked.decompose(series).oscillations.size == 1
 }
 
 test "peaks that differ only by rounding make no second oscillation" {
   series = List.filled_by(60, i => [0.1, 0.8, 0.1, 0.8 + 4e-15][i % 4])
-  expect checked(series).oscillations.size == 1
+  expect checked.decompose(series).oscillations.size == 1
 }
 
 test "a result that doesn't fit a float is refused" {
@@ -208,18 +205,18 @@ test "an amplitude that doesn't fit a float is refused" {
 test "the largest and smallest sample rates give frequencies in range" {
   series = List.filled_by(40, i => if i % 2 == 0 { 1.0 } else { -1.0 })
   sample_rate = each(F64.max_value(), 5e-324)
-  expect checked(series, Options { sample_rate }).oscillations.size == 1
+  expect checked.decompose(series, Options { sample_rate }).oscillations.size == 1
 }
 
 test "a series that needs too many oscillations is refused" {
   series = white_noise(200, 0)
-  needed = checked(series).oscillations.size
+  needed = checked.decompose(series).oscillations.size
   expect decompose(series, Options { give_up_after: needed }) succeeds
   expect decompose(series, Options { give_up_after: 2 }) fails :gave_up(2)
 }
 
 test "the rules hold for series with flat runs" (levels: List<Level>) {
-  _ = checked(levels.map(level => F64(level)))
+  _ = checked.decompose(levels.map(level => F64(level)))
 }
 
 test "the rules hold for any floats" (series: List<F64>) {

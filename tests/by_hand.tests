@@ -1,7 +1,7 @@
 // Decompositions that a caller could build, for the tests of gathering.
 
 import emd { Decomposition, Oscillation, Rhythm }
-import ./gathering_rules { expect_gathered }
+import ./checked
 
 // The trend is zeros. The measures are left out, and the mark may be wrong.
 pub fn built(oscillations: [List<F64>]) -> Decomposition {
@@ -15,10 +15,7 @@ pub fn built(oscillations: [List<F64>]) -> Decomposition {
 
 // Measures any values as a rhythm, and checks the rules of gathering on it.
 pub fn rhythm_of(values: [F64]) -> Rhythm {
-  found = built([values])
-  gathered = emd.gather_groups(found, 1.0, [[0]])
-  expect_gathered(found, gathered)
-  gathered.rhythms[0]
+  checked.gather_groups(built([values]), [[0]]).rhythms[0]
 }
 
 pub fn twice(values: [F64]) -> List<F64> { copy values + values }

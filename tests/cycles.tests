@@ -1,39 +1,34 @@
 // An oscillation's frequencies add up to the cycles that it goes through.
 
-import emd { Decomposition, Noise, Options }
+import emd { Noise, Options }
 import math
 import ./by_hand { rhythm_of }
-import ./rules { expect_rules_hold, sign_changes }
+import ./checked
+import ./rules { sign_changes }
 import ./signals { drift, plus, tone, white_noise }
-
-fn checked(series: [F64], sample_rate: F64 = 1.0) -> Decomposition {
-  found = emd.decompose(series, Options { sample_rate })
-  expect_rules_hold(series, found, sample_rate)
-  found
-}
 
 fn rounded(series: [F64]) -> List<F64> { series.map(value => value.round()) }
 
 test "ten years of a rounded yearly cycle count as ten cycles" {
   series = rounded(tone(3650, 365.0, 20.0))
-  found = checked(series)
+  found = checked.decompose(series)
   expect found.oscillations.size == 1
   expect 9.7 <= math.sum(found.oscillations[0].frequency) <= 10.3
 
-  per_year = checked(series, sample_rate: 365.0).oscillations[0].frequency
+  per_year = checked.decompose(series, Options { sample_rate: 365.0 }).oscillations[0].frequency
   expect 0.97 <= math.sum(per_year) / 3650.0 <= 1.03
 }
 
 test "a slow staircase counts its four cycles" {
-  found = checked(rounded(tone(20_000, 5000.0, 100.0)))
+  found = checked.decompose(rounded(tone(20_000, 5000.0, 100.0)))
   expect found.oscillations.size == 1
   expect 3.8 <= math.sum(found.oscillations[0].frequency) <= 4.2
 }
 
 test "cycles are counted right up to half the sample rate" {
   alternating = List.filled_by(1000, i => if i % 2 == 0 { 1.0 } else { -1.0 })
-  expect 495.0 <= math.sum(checked(alternating).oscillations[0].frequency) <= 500.0
-  expect 483.0 <= math.sum(checked(tone(1000, 2.05)).oscillations[0].frequency) <= 493.0
+  expect 495.0 <= math.sum(checked.decompose(alternating).oscillations[0].frequency) <= 500.0
+  expect 483.0 <= math.sum(checked.decompose(tone(1000, 2.05)).oscillations[0].frequency) <= 493.0
 }
 
 type Wave = sine | square | triangle | lopsided
@@ -53,7 +48,7 @@ fn wave(kind: Wave, period: F64, amplitude: F64) -> List<F64> {
 test "any steady wave counts one cycle for each period, however it's rounded" {
   period = each(2.01, 2.05, 2.3, 3.7, 10.3, 47.0, 365.0)
   amplitude = each(1.6, 3.0, 20.0, 1e6)
-  oscillation = checked(rounded(wave(each(Wave.all), period, amplitude))).oscillations[0]
+  oscillation = checked.decompose(rounded(wave(each(Wave.all), period, amplitude))).oscillations[0]
 
   // Near half the sample rate the samples beat, and a coarse wave's faint cycles are rounded away.
   has_lost_some = period < 2.1 and amplitude < 20.0
@@ -64,7 +59,7 @@ test "any steady wave counts one cycle for each period, however it's rounded" {
 // A faint cycle between strong ones can be a loop that the phase slips back through, so a few go
 // uncounted. The fastest oscillation has the fewest of those, and the most steps near half a turn.
 test "each oscillation of noise counts a cycle for every two zero crossings" {
-  for k, oscillation in checked(white_noise(4000, each(0..5))).oscillations {
+  for k, oscillation in checked.decompose(white_noise(4000, each(0..5))).oscillations {
     cycles = F64(sign_changes(oscillation.values)) / 2.0
     fewest = if k == 0 { 0.99 * cycles } else { 0.97 * cycles - 3.0 }
     expect fewest <= math.sum(oscillation.frequency) <= 1.005 * cycles + 1.0
@@ -74,7 +69,7 @@ test "each oscillation of noise counts a cycle for every two zero crossings" {
 test "a struck bell counts no cycles once it's silent" {
   ringing = tone(1000, 8.0, 100.0)
   bell = rounded(List.filled_by(1000, i => (-F64(i) / 20.0).exp() * ringing[i]))
-  oscillation = checked(bell).oscillations[0]
+  oscillation = checked.decompose(bell).oscillations[0]
   expect sign_changes(oscillation.values) == 26
   expect 8.0 <= math.sum(oscillation.frequency) <= 15.0
   expect math.sum(oscillation.frequency[150..]) < 1.0

@@ -2,7 +2,7 @@
 
 import emd { Decomposition, Noise }
 import math { tau }
-import ./rules { expect_rules_hold }
+import ./checked
 import ./signals { Shape, distance, drift, median, minus, plus, tone, white_noise }
 
 fn root_mean_square(values: [F64]) -> F64 {
@@ -23,8 +23,7 @@ fn median_amplitudes(found: Decomposition) -> List<F64> {
 fn expect_tone_comes_off(trend: [F64], period: F64, amplitude: F64, allowed_miss: F64, seed: Int) {
   rhythm = tone(trend.size, period, amplitude)
   series = plus(rhythm, trend)
-  found = emd.decompose_with_noise(series, Noise { seed })
-  expect_rules_hold(series, found)
+  found = checked.decompose_with_noise(series, Noise { seed })
 
   medians = median_amplitudes(found)
   expect medians.count(each => 0.9 * amplitude <= each <= 1.1 * amplitude) == 1
@@ -49,8 +48,7 @@ test "a tone comes off a drift that falls and then rises" {
 test "a tone comes off a drift of any shape" {
   rhythm = tone(2000, 20.0)
   series = plus(rhythm, drift(2000, each(Shape.all), each(60.0, -20.0)))
-  found = emd.decompose_with_noise(series, Noise { seed: each(0..2) })
-  expect_rules_hold(series, found)
+  found = checked.decompose_with_noise(series, Noise { seed: each(0..2) })
 
   // Even on a level, a neighbor shares 6% of this tone.
   expect median_amplitudes(found).count(each => (each / 0.94).is_near(1.0, 0.1)) == 1
@@ -92,8 +90,7 @@ test "a yearly cycle comes whole off a station's steep drift" {
   series = plus(tone(3650, 365.0, 8.0), line)
   expect distance(emd.decompose(series).trend, line) <= 0.01
 
-  found = emd.decompose_with_noise(series, Noise { seed: each(0..3) })
-  expect_rules_hold(series, found)
+  found = checked.decompose_with_noise(series, Noise { seed: each(0..3) })
   expect distance(found.trend, line) <= 1.0
 
   rhythms = emd.gather(found, 1.0).rhythms
@@ -120,8 +117,7 @@ test "any steady tone comes whole off any line" (
 ) {
   rhythm = tone(cycles * period, F64(period))
   series = plus(rhythm, drift(rhythm.size, :line, F64(steepness) / 100.0 * tau * F64(cycles)))
-  found = emd.decompose_with_noise(series, Noise { pairs: 20, seed })
-  expect_rules_hold(series, found)
+  found = checked.decompose_with_noise(series, Noise { pairs: 20, seed })
   expect miss(found, rhythm) < 0.2
 }
 

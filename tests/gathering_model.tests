@@ -1,8 +1,9 @@
-// Compares gathering with the ticket's words, worked out in whole numbers so that nothing rounds.
+// Compares gathering with README.md's rules, worked out in whole numbers so that nothing rounds.
 
 import emd { Decomposition, Gathering }
 import random
 import ./by_hand { built }
+import ./checked
 import ./gathering_rules { expect_gathered, members_of, shares_of, typical_frequency }
 
 // With so few samples and levels, ties and exact limits are common.
@@ -72,8 +73,7 @@ test "joining and setting aside agree with the model, at any scale" (seed: Int) 
     found = scaled_by(oscillations, exponent)
     (likeness, least_share) = (F64(tenths) / 10.0, F64(twentieths) / 20.0)
     settings = Gathering { likeness, least_share, hiss: hiss.ldexp(exponent) }
-    gathered = emd.gather(found, 1.0, settings)
-    expect_gathered(found, gathered)
+    gathered = checked.gather(found, settings)
     expect members_of(gathered) == kept
     expect shares_of(gathered)
       == kept.map(group => F64(products(oscillations, group, group)) / F64(total))
@@ -92,8 +92,7 @@ test "my own groups agree with the model, in any order" (seed: Int) {
   for edit group in listed { rng.shuffle(edit group) }
 
   found = scaled_by(oscillations, 0)
-  gathered = emd.gather_groups(found, 1.0, listed)
-  expect_gathered(found, gathered)
+  gathered = checked.gather_groups(found, listed)
   expect members_of(gathered) == groups
 
   energies = groups.map(group => products(oscillations, group, group))

@@ -1,9 +1,8 @@
 // Shallow wiggles don't turn a drift into an oscillation, and real slow rhythms still come out.
 
-import emd { Decomposition, Noise, Rhythm }
+import emd { Decomposition, Noise }
 import math { tau }
-import ./gathering_rules { expect_gathered }
-import ./rules { expect_rules_hold }
+import ./checked
 import ./signals { distance, median, plus, rise, tone, white_noise }
 
 fn tide() -> List<F64> { tone(8000, 12.42) }
@@ -14,27 +13,19 @@ fn cubic() -> List<F64> {
 
 fn decay() -> List<F64> { List.filled_by(8000, i => 30.0 * (-F64(i) / 1000.0).exp()) }
 
-fn rhythms_of(series: [F64], found: Decomposition) -> List<Rhythm> {
-  expect_rules_hold(series, found)
-  gathered = emd.gather(found, 1.0)
-  expect_gathered(found, gathered)
-  gathered.rhythms
-}
-
-fn expect_tide_and_drift(series: [F64], found: Decomposition, drift: [F64]) {
+fn expect_tide_and_drift(found: Decomposition, drift: [F64]) {
   expect distance(found.trend, drift) <= 0.25
 
-  rhythms = rhythms_of(series, found)
-  expect rhythms.size == 1
-  expect 12.3 <= 1.0 / rhythms[0].typical_frequency <= 12.55
-  expect 0.95 <= median(rhythms[0].amplitude) <= 1.05
+  rhythm = checked.only_rhythm(found)
+  expect 12.3 <= 1.0 / rhythm.typical_frequency <= 12.55
+  expect 0.95 <= median(rhythm.amplitude) <= 1.05
 }
 
 test "a tide comes off a drift that levels off, rounded or not" {
   drift = each(rise(8000, 200.0), rise(8000, 3.0), cubic(), decay())
   exact = plus(tide(), drift)
   for series in [exact, exact.map(value => (10.0 * value).round() / 10.0)] {
-    expect_tide_and_drift(series, emd.decompose(series), drift)
+    expect_tide_and_drift(checked.decompose(series), drift)
   }
 }
 
@@ -42,13 +33,13 @@ test "it does with noise too" {
   set_time_limit(120s)
   drift = each(rise(8000, 200.0), cubic())
   series = plus(tide(), drift)
-  expect_tide_and_drift(series, emd.decompose_with_noise(series, Noise { seed: 0 }), drift)
+  expect_tide_and_drift(checked.decompose_with_noise(series, Noise { seed: 0 }), drift)
 }
 
 test "a slow rhythm under the tide still comes out, large or faint" {
   (period, amplitude) = each((3000.0, 20.0), (1000.0, 0.1))
   series = plus(tide(), tone(8000, period, amplitude))
-  rhythms = rhythms_of(series, emd.decompose(series))
+  rhythms = checked.gather(checked.decompose(series)).rhythms
   expect rhythms.size == 2
   expect (1.0 / rhythms[1].typical_frequency).is_near(period, 0.02 * period)
   expect median(rhythms[1].amplitude).is_near(amplitude, 0.05 * amplitude)
@@ -74,8 +65,7 @@ fn leveling(size: Size, shape: Leveling, height: F64) -> List<F64> {
 
 // The tone swings by 1. Whatever else comes out, nothing may be much larger, and the trend has to
 // stay closer to the drift than the tone does.
-fn expect_drift_is_kept(series: [F64], found: Decomposition, drift: [F64]) {
-  expect_rules_hold(series, found)
+fn expect_drift_is_kept(found: Decomposition, drift: [F64]) {
   expect distance(found.trend, drift) < 1.0
   for oscillation in found.oscillations {
     expect oscillation.values.all(value => value.abs() < 1.5)
@@ -85,8 +75,8 @@ fn expect_drift_is_kept(series: [F64], found: Decomposition, drift: [F64]) {
 test "no tone's wiggles turn any drift into an oscillation" {
   drift = leveling(3000, each(Leveling.all), each(3.0, -20.0, 60.0))
   series = plus(tone(3000, each(9.7, 12.42, 17.77), phase: 1.0), drift)
-  found = emd.decompose(series)
-  expect_drift_is_kept(series, found, drift)
+  found = checked.decompose(series)
+  expect_drift_is_kept(found, drift)
   expect found.oscillations.all(oscillation => oscillation.is_clean)
 }
 
@@ -94,14 +84,13 @@ test "nor do they with noise, however weak" {
   drift = leveling(3000, each(Leveling.all), each(3.0, -60.0))
   series = plus(tone(3000, 12.42), drift)
   noise = Noise { pairs: 3, strength: each(0.2, 0.001) }
-  expect_drift_is_kept(series, emd.decompose_with_noise(series, noise), drift)
+  expect_drift_is_kept(checked.decompose_with_noise(series, noise), drift)
 }
 
 test "nor does faint hiss" (shape: Leveling, height: i8, seed: Int) {
   drift = leveling(500, shape, 10.0 * F64(height))
   series = plus(drift, white_noise(500, seed).map(value => value / 1000.0))
-  found = emd.decompose(series)
-  expect_rules_hold(series, found)
+  found = checked.decompose(series)
 
   // The hiss makes wiggles about 0.005 deep, and a ramp's corners can deepen them for a few rounds.
   expect distance(found.trend, drift) < 0.5
@@ -110,7 +99,7 @@ test "nor does faint hiss" (shape: Leveling, height: i8, seed: Int) {
 test "a slow rhythm is still found where its drift is level enough" {
   slow = tone(8000, 700.0, 2.0)
   series = plus(plus(tide(), slow), rise(8000, 200.0))
-  rhythms = rhythms_of(series, emd.decompose(series))
+  rhythms = checked.gather(checked.decompose(series)).rhythms
   expect rhythms.size == 2 and distance(rhythms[1].values[..2000], slow[..2000], margin: 350) < 0.2
 }
 

@@ -1,17 +1,12 @@
 import emd { Decomposition, Noise, Options, Oscillation }
 import math { tau }
+import ./checked
 import ./rules { count_turns, expect_rules_hold }
 import ./signals { distance, plus, tone, white_noise }
 
 type Level = Int where -2 <= it <= 2
 
 const few = Noise { pairs: 2 }
-
-fn checked(series: [F64], noise: Noise, options: Options = Options {}) -> Decomposition {
-  found = emd.decompose_with_noise(series, noise, options)
-  expect_rules_hold(series, found, options.sample_rate)
-  found
-}
 
 // Returns how close the best of the oscillations comes to a known part of the signal.
 fn best_match(found: Decomposition, part: [F64]) -> F64 {
@@ -48,7 +43,8 @@ test "with noise, two changing rhythms come out in order, with their frequency a
   speeding = times.map(t => (tau * (60.0 * t + 10.0 * t * t)).sin())
   swelling = times.map(t => (1.0 + t / 2.0) * (tau * 8.0 * t).sin())
   noise = Noise { seed: each(0..3) }
-  found = checked(plus(speeding, swelling), noise, Options { sample_rate: 1000.0 })
+  found =
+    checked.decompose_with_noise(plus(speeding, swelling), noise, Options { sample_rate: 1000.0 })
 
   // The faint oscillations are leftover noise.
   strong = found.oscillations.filter(oscillation => mean(oscillation.amplitude) > 0.1)
@@ -58,7 +54,7 @@ test "with noise, two changing rhythms come out in order, with their frequency a
 }
 
 test "with noise, each oscillation of a random series is slower than the last" {
-  found = checked(white_noise(1000, each(10..15)), Noise { pairs: 5 })
+  found = checked.decompose_with_noise(white_noise(1000, each(10..15)), Noise { pairs: 5 })
   expect 6 <= found.oscillations.size <= 10
 
   for k in 1..found.oscillations.size {
@@ -77,46 +73,51 @@ test "noise keeps a burst apart from the slow tone that it rides on" {
   plain = emd.decompose(series)
   expect best_match(plain, slow) > 0.9 and best_match(plain, burst) > 0.29
 
-  assisted = checked(series, Noise { pairs: 20 })
+  assisted = checked.decompose_with_noise(series, Noise { pairs: 20 })
   expect best_match(assisted, slow) < 0.2 and best_match(assisted, burst) < 0.2
 }
 
 test "a seed repeats its answer, and another gives a different one" {
   series = white_noise(100, 0)
-  expect checked(series, few) == checked(series, few)
-  expect checked(series, few) != checked(series, Noise { ..few, seed: 1 })
+  expect checked.decompose_with_noise(series, few) == checked.decompose_with_noise(series, few)
+  expect checked.decompose_with_noise(series, few)
+    != checked.decompose_with_noise(series, Noise { ..few, seed: 1 })
 }
 
 test "faint noise changes little" {
   series = white_noise(100, 0)
-  faint = checked(series, Noise { ..few, strength: 1e-9 })
+  faint = checked.decompose_with_noise(series, Noise { ..few, strength: 1e-9 })
   expect distance(faint.oscillations[0].values, emd.decompose(series).oscillations[0].values) < 1e-8
 }
 
 test "noise that changes no sample changes nothing, even close to rounding" {
   scale = each(0.1, 10.0 * F64.epsilon())
   series = white_noise(100, 0).map(value => 1.0 + scale * value)
-  expect checked(series, Noise { pairs: 1, strength: 1e-30 }) == emd.decompose(series)
+  expect checked.decompose_with_noise(series, Noise { pairs: 1, strength: 1e-30 })
+    == emd.decompose(series)
 }
 
 test "noise makes no oscillations out of a series that has none" {
   cases: List<List<F64>> = [[], [4.0], List.filled(50, 4.0), tone(50, 50.0)]
-  for series in cases { expect checked(series, few).trend == series }
+  for series in cases {
+    expect checked.decompose_with_noise(series, few).trend == series
+  }
 }
 
 test "the options apply with noise too" {
   series = white_noise(100, 0)
-  per_sample = checked(series, few).oscillations[0].frequency
-  per_second = checked(series, few, Options { sample_rate: 8.0 }).oscillations[0].frequency
-  expect per_second == per_sample.map(frequency => 8.0 * frequency)
-  expect checked(series, few, Options { max_sifts: 1 }) != checked(series, few)
+  per_sample = checked.decompose_with_noise(series, few)
+  per_second = checked.decompose_with_noise(series, few, Options { sample_rate: 8.0 })
+  expect per_second.oscillations[0].frequency
+    == per_sample.oscillations[0].frequency.map(frequency => 8.0 * frequency)
+  expect checked.decompose_with_noise(series, few, Options { max_sifts: 1 }) != per_sample
   expect emd.decompose_with_noise(series, few, Options { give_up_after: 1 }) fails :gave_up(1)
 }
 
 test "a series that needs too many oscillations without noise isn't refused with it" {
   (series, options) = (tone(1000, 4.41), Options { give_up_after: 8 })
   expect emd.decompose(series, options) fails :gave_up(8)
-  expect checked(series, Noise {}, options).oscillations.size == 7
+  expect checked.decompose_with_noise(series, Noise {}, options).oscillations.size == 7
 }
 
 test "a bad sample, or noise that overflows, is refused" {
@@ -129,7 +130,7 @@ test "a bad sample, or noise that overflows, is refused" {
 
 test "the rules hold with noise" (levels: List<Level>, seed: Int, percent: u8) {
   noise = Noise { pairs: 2, strength: (F64(percent) + 1.0) / 100.0, seed }
-  _ = checked(levels.map(level => F64(level)), noise)
+  _ = checked.decompose_with_noise(levels.map(level => F64(level)), noise)
 }
 
 test "the rules hold with noise for any floats" (series: List<F64>, seed: Int) {

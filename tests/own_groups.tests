@@ -1,31 +1,26 @@
 // Gathering the groups that a caller lists.
 
-import emd { Decomposition, Gathered, Options, Refusal }
+import emd { Options, Refusal }
 import ./by_hand { built, three_oscillations, times, twice }
-import ./gathering_rules { expect_gathered, members_of, shares_of }
+import ./checked
+import ./gathering_rules { members_of, shares_of }
 import ./signals { chirp, plus, tone, white_noise }
-
-fn checked(found: Decomposition, groups: [List<Int>], sample_rate: emd.Positive = 1.0) -> Gathered {
-  gathered = emd.gather_groups(found, sample_rate, groups)
-  expect_gathered(found, gathered, sample_rate)
-  gathered
-}
 
 test "my groups become rhythms, ordered by their lowest numbers, at any scale" {
   factor = (1.0).ldexp(each(0, 1000, -1000))
   found = three_oscillations(factor)
 
-  apart = checked(found, [[2], [1]])
+  apart = checked.gather_groups(found, [[2], [1]])
   expect members_of(apart) == [[1], [2]]
   expect shares_of(apart) == [2.0 / 52.0, 25.0 / 52.0]
   expect apart.leftover == found.oscillations[0].values
 
-  together = checked(found, [[2, 0]])
+  together = checked.gather_groups(found, [[2, 0]])
   expect members_of(together) == [[0, 2]]
   expect shares_of(together) == [25.0 / 26.0]
-  expect members_of(checked(found, [[1], [2, 0]])) == [[0, 2], [1]]
+  expect members_of(checked.gather_groups(found, [[1], [2, 0]])) == [[0, 2], [1]]
 
-  nothing = checked(found, [])
+  nothing = checked.gather_groups(found, [])
   expect nothing.rhythms == []
   expect nothing.leftover == times(twice([12.0, 0.0, 0.0, -12.0]), factor)
 }
@@ -42,14 +37,14 @@ test "a group that's empty, out of range or lists a number again is refused" {
 test "two clean oscillations needn't make a clean rhythm" {
   found = emd.decompose(plus(chirp(), tone(4000, 1000.0 / 3.0)))
   expect found.oscillations[0].is_clean and found.oscillations[1].is_clean
-  expect not checked(found, [[0, 1]]).rhythms[0].is_clean
+  expect not checked.gather_groups(found, [[0, 1]]).rhythms[0].is_clean
 }
 
 test "a rhythm of one oscillation is measured exactly as that was" {
   series = times(white_noise(100, 0), each(1.0, 1e300, 1e-315))
   found = emd.decompose(series, Options { sample_rate: 44.1 })
   for number, oscillation in found.oscillations {
-    rhythm = checked(found, [[number]], 44.1).rhythms[0]
+    rhythm = checked.gather_groups(found, [[number]], 44.1).rhythms[0]
     expect rhythm.values == oscillation.values and rhythm.is_clean == oscillation.is_clean
     expect rhythm.frequency == oscillation.frequency and rhythm.amplitude == oscillation.amplitude
   }
@@ -59,21 +54,21 @@ test "a rhythm's measures are those of its sum, and its loud part sets its typic
   // Each half is an oscillation of its own. The second is twice as fast, with 9 times the energy.
   silence = List.filled(1000, 0.0)
   found = built([silence + tone(1000, 20.0, 3.0), tone(1000, 40.0) + silence])
-  rhythm = checked(found, [[0, 1]], 40.0).rhythms[0]
+  rhythm = checked.gather_groups(found, [[0, 1]], 40.0).rhythms[0]
   expect rhythm.frequency[500].is_near(1.0, 0.01) and rhythm.frequency[1500].is_near(2.0, 0.01)
   expect rhythm.amplitude[500].is_near(1.0, 0.01) and rhythm.amplitude[1500].is_near(3.0, 0.01)
   expect rhythm.typical_frequency.is_near(1.9, 0.01)
 }
 
 test "a group of zeros is a rhythm, with no frequency and no share" {
-  rhythm = checked(built([tone(50, 7.0), tone(50, 7.0, -1.0)]), [[0, 1]]).rhythms[0]
+  rhythm = checked.gather_groups(built([tone(50, 7.0), tone(50, 7.0, -1.0)]), [[0, 1]]).rhythms[0]
   expect rhythm.typical_frequency == 0.0 and rhythm.share == 0.0
 }
 
 test "oscillations of one sample, or of none, are gathered" {
-  rhythm = checked(built([[-1.0], [-2.0]]), [[0, 1]]).rhythms[0]
+  rhythm = checked.gather_groups(built([[-1.0], [-2.0]]), [[0, 1]]).rhythms[0]
   expect rhythm.values == [-3.0] and rhythm.frequency == [0.0] and rhythm.amplitude == [3.0]
-  expect shares_of(checked(built([[], []]), [[1]])) == [0.0]
+  expect shares_of(checked.gather_groups(built([[], []]), [[1]])) == [0.0]
 }
 
 test "only what I'd get back can be too large" {
@@ -81,12 +76,12 @@ test "only what I'd get back can be too large" {
   found = built([huge, huge, times(huge, -1.0)])
   expect emd.gather_groups(found, 1.0, [[0, 1]]) fails :overflow
   expect emd.gather_groups(found, 1.0, [[2]]) fails :overflow
-  expect checked(found, [[0, 1, 2]]).rhythms[0].values == huge
-  expect checked(found, []).leftover == huge
+  expect checked.gather_groups(found, [[0, 1, 2]]).rhythms[0].values == huge
+  expect checked.gather_groups(found, []).leftover == huge
 
   square = built([twice([1.7e308, 1.7e308, -1.7e308, -1.7e308])])
   expect emd.gather_groups(square, 1.0, [[0]]) fails :overflow  // Its amplitude doesn't fit.
-  expect checked(square, []).leftover == square.oscillations[0].values
+  expect checked.gather_groups(square, []).leftover == square.oscillations[0].values
 }
 
 test "an altered decomposition is refused" {

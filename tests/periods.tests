@@ -3,6 +3,7 @@
 import emd { Decomposition, Noise, Options, Oscillation, Rhythm }
 import math
 import ./by_hand { built, twice }
+import ./checked { only_rhythm }
 import ./signals { chirp, plus, tone }
 
 fn is_between(period: F64?, low: F64, high: F64) -> Bool {
@@ -19,12 +20,6 @@ fn hourly_tide(sample_rate: emd.Positive) -> Decomposition {
 
 fn oscillation_with(frequency: [F64], values: [F64] = []) -> Oscillation {
   Oscillation { values, frequency, amplitude: [], is_clean: true }
-}
-
-fn only_rhythm(found: Decomposition, sample_rate: emd.Positive) -> Rhythm {
-  rhythms = emd.gather(found, sample_rate).rhythms
-  expect rhythms.size == 1
-  rhythms[0]
 }
 
 test "a tide's periods are in hours at one sample an hour" {

@@ -3,7 +3,7 @@
 import emd { Decomposition, Oscillation }
 import math { pi }
 import ./by_hand { times }
-import ./rules { expect_rules_hold }
+import ./checked
 import ./signals { distance, plus, rise, tone }
 
 const factors = [(1.0).ldexp(900), (1.0).ldexp(-900)]
@@ -22,8 +22,7 @@ fn scaled(found: Decomposition, factor: F64) -> Decomposition {
 test "with noise, a tone comes off a line in exactly the same way at any scale" {
   line = List.filled_by(600, i => pi * F64(i) / 100.0)
   series = plus(tone(600, 100.0), line)
-  found = emd.decompose_with_noise(series)
-  expect_rules_hold(series, found)
+  found = checked.decompose_with_noise(series)
   expect distance(found.trend, line) <= 0.1
   for factor in factors {
     expect emd.decompose_with_noise(times(series, factor)) == scaled(found, factor)
@@ -32,8 +31,7 @@ test "with noise, a tone comes off a line in exactly the same way at any scale" 
 
 test "a tide comes off a rise in exactly the same way at any scale" {
   series = plus(tone(2000, 12.42), rise(2000, 50.0))
-  found = emd.decompose(series)
-  expect_rules_hold(series, found)
+  found = checked.decompose(series)
   expect distance(found.trend, rise(2000, 50.0)) <= 0.1
   for factor in factors {
     expect emd.decompose(times(series, factor)) == scaled(found, factor)

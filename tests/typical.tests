@@ -2,15 +2,12 @@
 
 import emd
 import ./by_hand { built, rhythm_of }
-import ./gathering_rules { expect_gathered, typical_frequency }
+import ./checked
+import ./gathering_rules { typical_frequency }
 import ./signals { plus, tone, white_noise }
 
 fn typical_period(series: [F64]) -> F64 {
-  found = emd.decompose(series)
-  gathered = emd.gather(found, 1.0)
-  expect_gathered(found, gathered)
-  expect gathered.rhythms.size == 1
-  gathered.rhythms[0].typical_period() else F64.nan()
+  checked.only_rhythm(checked.decompose(series)).typical_period() else F64.nan()
 }
 
 test "office hours repeat every 24 hours" {
