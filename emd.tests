@@ -3,10 +3,7 @@ import random
 import ./sifting/ensemble { Ensemble }
 import ./tests/checked
 import ./tests/rules { expect_rules_hold, count_turns }
-import ./tests/signals { distance, minus, plus, tone, white_noise }
-
-// With so few levels, generated series are full of flat runs and zeros.
-type Level = Int where -2 <= it <= 2
+import ./tests/signals { Level, distance, dying_tone, minus, plus, series_of, tone, white_noise }
 
 test "three tones and a slope come apart, from fast to slow" {
   tones = [tone(3000, 16.0), tone(3000, 90.0, 2.0), tone(3000, 500.0, 1.5)]
@@ -89,13 +86,8 @@ test "rare spikes split into clean oscillations" {
   expect checked.decompose(spikes).oscillations.all(oscillation => oscillation.is_clean)
 }
 
-fn ring_down(size: Size, period: F64, decay_time: F64) -> List<F64> {
-  ringing = tone(size, period)
-  List.filled_by(size, i => (-F64(i) / decay_time).exp() * ringing[i])
-}
-
 test "a tone that dies away to nothing comes out clean" {
-  oscillations = checked.decompose(ring_down(500, 18.0, 15.0)).oscillations
+  oscillations = checked.decompose(dying_tone(500, 18.0, 15.0)).oscillations
   expect not oscillations.is_empty() and oscillations.all(oscillation => oscillation.is_clean)
 }
 
@@ -104,7 +96,7 @@ test "every oscillation comes out clean, whatever size of wiggle meets rounding"
   noise = white_noise(100, seed)
   faint = noise.map(value => 1.0 + F64(10 + 3 * seed) * F64.epsilon() * value)
   fading = List.filled_by(100, i => noise[i].ldexp(-i))
-  for series in [faint, fading, ring_down(500, F64(5 + seed), 15.0)] {
+  for series in [faint, fading, dying_tone(500, F64(5 + seed), 15.0)] {
     expect checked.decompose(series).oscillations.all(oscillation => oscillation.is_clean)
   }
 }
@@ -216,7 +208,7 @@ test "a series that needs too many oscillations is refused" {
 }
 
 test "the rules hold for series with flat runs" (levels: List<Level>) {
-  _ = checked.decompose(levels.map(level => F64(level)))
+  _ = checked.decompose(series_of(levels))
 }
 
 test "the rules hold for any floats" (series: List<F64>) {

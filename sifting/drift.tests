@@ -1,4 +1,4 @@
-const usual = sift.Settings { tolerance: 0.02, max_sifts: 1000 }
+import ../tests/settings { usual }
 
 // A rise of 100, with a wiggle that's 2 deep before it and one that's 1 deep after it.
 const step = [-9.0, 2.0, 0.0, 100.0, 99.0, 110.0]

@@ -1,7 +1,8 @@
 import math
-import ../tests/signals { distance, drift, minus, plus, tone }
+import ../tests/drift_shapes { drift }
+import ../tests/settings { usual }
+import ../tests/signals { distance, minus, plus, tone }
 
-const usual = sift.Settings { tolerance: 0.02, max_sifts: 1000 }
 const loose = sift.Settings { tolerance: 0.3, max_sifts: 4 }
 
 test "each round averages over every pair, with the noise's next oscillation" {

@@ -1,7 +1,6 @@
-import ../tests/signals { distance, minus, tone, white_noise }
+import ../tests/settings { usual }
+import ../tests/signals { distance, dying_tone, minus, white_noise }
 import ./sift
-
-const usual = sift.Settings { tolerance: 0.02, max_sifts: 1000 }
 
 // Checks that each remainder is the one before minus its oscillation, within rounding.
 fn expect_steps_within_rounding(series: [F64]) {
@@ -19,8 +18,7 @@ fn expect_steps_within_rounding(series: [F64]) {
 }
 
 test "as a tone dies away, no remainder moves by more than rounding" {
-  ringing = tone(500, 18.0)
-  expect_steps_within_rounding(List.filled_by(500, i => (-F64(i) / 15.0).exp() * ringing[i]))
+  expect_steps_within_rounding(dying_tone(500, 18.0, 15.0))
 }
 
 test "where every wiggle is close to rounding, no remainder moves by more than that" {

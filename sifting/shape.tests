@@ -1,5 +1,4 @@
-// With so few levels, generated series are full of ties and zeros.
-type Level = Int where -2 <= it <= 2
+import ../tests/signals { Level, series_of }
 
 fn plain_sign_changes(numbers: [Int]) -> Int {
   var signs = numbers.filter(number => number != 0).map(number => number > 0)
@@ -41,7 +40,7 @@ test "a flat turn lies at the middle of its run" {
 }
 
 test "the counts agree with a plain model" (levels: List<Level>) {
-  series = levels.map(level => F64(level))
+  series = series_of(levels)
   steps = List.filled_by(max(levels.size - 1, 0), i => levels[i + 1] - levels[i])
   expect count_zero_crossings(series) == plain_sign_changes(levels.map(level => Int(level)))
   expect count_turning_points(series) == plain_sign_changes(steps)

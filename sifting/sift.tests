@@ -1,6 +1,5 @@
+import ../tests/settings { usual }
 import ../tests/signals { distance, minus, plus, tone, white_noise }
-
-const usual = Settings { tolerance: 0.02, max_sifts: 1000 }
 
 test "a series with too few turning points is all slow" {
   expect slow_part([0.0, 3.0, -3.0, 0.0], 0.0, usual) == [0.0, 3.0, -3.0, 0.0]

@@ -1,4 +1,5 @@
-import ../tests/signals { Shape, drift, plus, tone, white_noise }
+import ../tests/drift_shapes { drift, gradual_shapes }
+import ../tests/signals { plus, tone, white_noise }
 
 type Rhythm = steady | hissing_tone | hiss | faint_hiss | burst | two_tones
 
@@ -27,7 +28,7 @@ test "without a drift, the spread is the standard deviation" {
 
 test "a drift of any shape doesn't count" {
   rhythm = samples_of(each(Rhythm.all), each(0..4))
-  series = plus(rhythm, drift(4000, each(Shape.all), each(0.5, -5.0, 40.0)))
+  series = plus(rhythm, drift(4000, each(gradual_shapes), each(0.5, -5.0, 40.0)))
   expect (about_trend(series) / standard_deviation(rhythm)).is_near(1.0, 0.1)
 }
 

@@ -4,8 +4,9 @@ import emd { Noise, Options }
 import math
 import ./by_hand { rhythm_of }
 import ./checked
+import ./drift_shapes { drift }
 import ./rules { sign_changes }
-import ./signals { drift, plus, tone, white_noise }
+import ./signals { dying_tone, plus, tone, white_noise }
 
 fn rounded(series: [F64]) -> List<F64> { series.map(value => value.round()) }
 
@@ -67,8 +68,7 @@ test "each oscillation of noise counts a cycle for every two zero crossings" {
 }
 
 test "a struck bell counts no cycles once it's silent" {
-  ringing = tone(1000, 8.0, 100.0)
-  bell = rounded(List.filled_by(1000, i => (-F64(i) / 20.0).exp() * ringing[i]))
+  bell = rounded(dying_tone(1000, 8.0, 20.0, amplitude: 100.0))
   oscillation = checked.decompose(bell).oscillations[0]
   expect sign_changes(oscillation.values) == 26
   expect 8.0 <= math.sum(oscillation.frequency) <= 15.0

@@ -3,17 +3,13 @@
 import emd { Decomposition, Noise }
 import math { tau }
 import ./checked
-import ./signals { Shape, distance, drift, median, minus, plus, tone, white_noise }
+import ./drift_shapes { drift, gradual_shapes }
+import ./signals { distance, median, minus, miss, plus, root_mean_square, tone, white_noise }
 
-fn root_mean_square(values: [F64]) -> F64 {
-  (math.sum_of(values, value => value * value) / F64(values.size)).sqrt()
-}
-
-// Returns the error in the sum of all the oscillations, as a fraction of the true rhythm.
-fn miss(found: Decomposition, rhythm: [F64]) -> F64 {
-  var error = copy rhythm
-  for oscillation in found.oscillations { error = minus(error, oscillation.values) }
-  root_mean_square(error) / root_mean_square(rhythm)
+fn sum_of_oscillations(found: Decomposition) -> List<F64> {
+  var total = List.filled(found.trend.size, 0.0)
+  for oscillation in found.oscillations { total = plus(total, oscillation.values) }
+  total
 }
 
 fn median_amplitudes(found: Decomposition) -> List<F64> {
@@ -27,7 +23,7 @@ fn expect_tone_comes_off(trend: [F64], period: F64, amplitude: F64, allowed_miss
 
   medians = median_amplitudes(found)
   expect medians.count(each => 0.9 * amplitude <= each <= 1.1 * amplitude) == 1
-  expect miss(found, rhythm) < allowed_miss
+  expect miss(sum_of_oscillations(found), rhythm) < allowed_miss
 }
 
 test "a yearly cycle comes off a station's drift" {
@@ -47,12 +43,12 @@ test "a tone comes off a drift that falls and then rises" {
 
 test "a tone comes off a drift of any shape" {
   rhythm = tone(2000, 20.0)
-  series = plus(rhythm, drift(2000, each(Shape.all), each(60.0, -20.0)))
+  series = plus(rhythm, drift(2000, each(gradual_shapes), each(60.0, -20.0)))
   found = checked.decompose_with_noise(series, Noise { seed: each(0..2) })
 
   // Even on a level, a neighbor shares 6% of this tone.
   expect median_amplitudes(found).count(each => (each / 0.94).is_near(1.0, 0.1)) == 1
-  expect miss(found, rhythm) < 0.05
+  expect miss(sum_of_oscillations(found), rhythm) < 0.05
 }
 
 // Two seeds disagree by more, the stronger the noise is.
@@ -67,7 +63,7 @@ fn effect_of_noise(series: [F64]) -> F64 {
 // The steepest of these drifts hide some of the hiss's turning points, which lessens the effect.
 test "the noise is as strong on a drift of any shape as it is on a level" {
   hiss = white_noise(2000, each(0..3))
-  (on_level, shape) = (effect_of_noise(hiss), each(Shape.all))
+  (on_level, shape) = (effect_of_noise(hiss), each(gradual_shapes))
   for height in [3.0, -30.0, 100.0] {
     expect 0.75 < effect_of_noise(plus(hiss, drift(2000, shape, height))) / on_level < 1.15
   }
@@ -81,7 +77,8 @@ test "a rhythm that's too faint to make turning points stays in the trend" {
 test "a rhythm that barely makes turning points isn't taken for leftover noise" {
   rhythm = tone(2000, 40.0)
   series = plus(rhythm, drift(2000, :line, each(280.0, 300.0, 310.0)))
-  expect miss(emd.decompose_with_noise(series, Noise { pairs: 5 }), rhythm) < 0.3
+  found = emd.decompose_with_noise(series, Noise { pairs: 5 })
+  expect miss(sum_of_oscillations(found), rhythm) < 0.3
 }
 
 test "a yearly cycle comes whole off a station's steep drift" {
@@ -118,7 +115,7 @@ test "any steady tone comes whole off any line" (
   rhythm = tone(cycles * period, F64(period))
   series = plus(rhythm, drift(rhythm.size, :line, F64(steepness) / 100.0 * tau * F64(cycles)))
   found = checked.decompose_with_noise(series, Noise { pairs: 20, seed })
-  expect miss(found, rhythm) < 0.2
+  expect miss(sum_of_oscillations(found), rhythm) < 0.2
 }
 
 test "it does under a faster tone or hiss, too" {

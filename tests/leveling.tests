@@ -3,18 +3,13 @@
 import emd { Decomposition, Noise }
 import math { tau }
 import ./checked
-import ./signals { distance, median, plus, rise, tone, white_noise }
+import ./drift_shapes { Shape, drift, leveling_shapes, rise }
+import ./signals { distance, median, plus, tone, white_noise }
 
 fn tide() -> List<F64> { tone(8000, 12.42) }
 
-fn cubic() -> List<F64> {
-  List.filled_by(8000, i => 200.0 * (F64(i) / 4000.0 - 1.0).powi(3))
-}
-
-fn decay() -> List<F64> { List.filled_by(8000, i => 30.0 * (-F64(i) / 1000.0).exp()) }
-
-fn expect_tide_and_drift(found: Decomposition, drift: [F64]) {
-  expect distance(found.trend, drift) <= 0.25
+fn expect_tide_and_drift(found: Decomposition, trend: [F64]) {
+  expect distance(found.trend, trend) <= 0.25
 
   rhythm = checked.only_rhythm(found)
   expect 12.3 <= 1.0 / rhythm.typical_frequency <= 12.55
@@ -22,18 +17,23 @@ fn expect_tide_and_drift(found: Decomposition, drift: [F64]) {
 }
 
 test "a tide comes off a drift that levels off, rounded or not" {
-  drift = each(rise(8000, 200.0), rise(8000, 3.0), cubic(), decay())
-  exact = plus(tide(), drift)
+  trend = each(
+    rise(8000, 200.0),
+    rise(8000, 3.0),
+    drift(8000, :terrace, 400.0),
+    drift(8000, :decay, 30.0),
+  )
+  exact = plus(tide(), trend)
   for series in [exact, exact.map(value => (10.0 * value).round() / 10.0)] {
-    expect_tide_and_drift(checked.decompose(series), drift)
+    expect_tide_and_drift(checked.decompose(series), trend)
   }
 }
 
 test "it does with noise too" {
   set_time_limit(120s)
-  drift = each(rise(8000, 200.0), cubic())
-  series = plus(tide(), drift)
-  expect_tide_and_drift(checked.decompose_with_noise(series, Noise { seed: 0 }), drift)
+  trend = each(rise(8000, 200.0), drift(8000, :terrace, 400.0))
+  series = plus(tide(), trend)
+  expect_tide_and_drift(checked.decompose_with_noise(series, Noise { seed: 0 }), trend)
 }
 
 test "a slow rhythm under the tide still comes out, large or faint" {
@@ -45,55 +45,39 @@ test "a slow rhythm under the tide still comes out, large or faint" {
   expect median(rhythms[1].amplitude).is_near(amplitude, 0.05 * amplitude)
 }
 
-// Each is level for a good part of its length, and spans about 1.
-type Leveling = s_curve | two_steps | ramp | settling | bump | basin | bump_and_dip
-
-fn leveling(size: Size, shape: Leveling, height: F64) -> List<F64> {
-  List.filled_by(size, i => {
-    t = F64(i) / F64(size)
-    height * match shape {
-      :s_curve => (10.0 * (t - 0.4)).tanh() / 2.0
-      :two_steps => (25.0 * (t - 0.3)).tanh() / 3.0 + (30.0 * (t - 0.75)).tanh() / 6.0
-      :ramp => (3.0 * t - 1.0).clamp(0.0, 1.0)
-      :settling => (-8.0 * t).exp()
-      :bump => (-(8.0 * (t - 0.45)).powi(2)).exp()
-      :basin => (2.0 * t - 1.0).powi(4)
-      :bump_and_dip => 10.0 * (t - 0.5) * (-(8.0 * (t - 0.5)).powi(2)).exp()
-    }
-  })
-}
+type Leveling = Shape where leveling_shapes.has(it)
 
 // The tone swings by 1. Whatever else comes out, nothing may be much larger, and the trend has to
 // stay closer to the drift than the tone does.
-fn expect_drift_is_kept(found: Decomposition, drift: [F64]) {
-  expect distance(found.trend, drift) < 1.0
+fn expect_drift_is_kept(found: Decomposition, trend: [F64]) {
+  expect distance(found.trend, trend) < 1.0
   for oscillation in found.oscillations {
     expect oscillation.values.all(value => value.abs() < 1.5)
   }
 }
 
 test "no tone's wiggles turn any drift into an oscillation" {
-  drift = leveling(3000, each(Leveling.all), each(3.0, -20.0, 60.0))
-  series = plus(tone(3000, each(9.7, 12.42, 17.77), phase: 1.0), drift)
+  trend = drift(3000, each(leveling_shapes), each(3.0, -20.0, 60.0))
+  series = plus(tone(3000, each(9.7, 12.42, 17.77), phase: 1.0), trend)
   found = checked.decompose(series)
-  expect_drift_is_kept(found, drift)
+  expect_drift_is_kept(found, trend)
   expect found.oscillations.all(oscillation => oscillation.is_clean)
 }
 
 test "nor do they with noise, however weak" {
-  drift = leveling(3000, each(Leveling.all), each(3.0, -60.0))
-  series = plus(tone(3000, 12.42), drift)
+  trend = drift(3000, each(leveling_shapes), each(3.0, -60.0))
+  series = plus(tone(3000, 12.42), trend)
   noise = Noise { pairs: 3, strength: each(0.2, 0.001) }
-  expect_drift_is_kept(checked.decompose_with_noise(series, noise), drift)
+  expect_drift_is_kept(checked.decompose_with_noise(series, noise), trend)
 }
 
 test "nor does faint hiss" (shape: Leveling, height: i8, seed: Int) {
-  drift = leveling(500, shape, 10.0 * F64(height))
-  series = plus(drift, white_noise(500, seed).map(value => value / 1000.0))
+  trend = drift(500, shape, 10.0 * F64(height))
+  series = plus(trend, white_noise(500, seed).map(value => value / 1000.0))
   found = checked.decompose(series)
 
   // The hiss makes wiggles about 0.005 deep, and a ramp's corners can deepen them for a few rounds.
-  expect distance(found.trend, drift) < 0.5
+  expect distance(found.trend, trend) < 0.5
 }
 
 test "a slow rhythm is still found where its drift is level enough" {

@@ -2,9 +2,7 @@ import emd { Decomposition, Noise, Options, Oscillation }
 import math { tau }
 import ./checked
 import ./rules { count_turns, expect_rules_hold }
-import ./signals { distance, plus, tone, white_noise }
-
-type Level = Int where -2 <= it <= 2
+import ./signals { Level, distance, plus, series_of, tone, white_noise }
 
 const few = Noise { pairs: 2 }
 
@@ -130,7 +128,7 @@ test "a bad sample, or noise that overflows, is refused" {
 
 test "the rules hold with noise" (levels: List<Level>, seed: Int, percent: u8) {
   noise = Noise { pairs: 2, strength: (F64(percent) + 1.0) / 100.0, seed }
-  _ = checked.decompose_with_noise(levels.map(level => F64(level)), noise)
+  _ = checked.decompose_with_noise(series_of(levels), noise)
 }
 
 test "the rules hold with noise for any floats" (series: List<F64>, seed: Int) {

@@ -4,7 +4,8 @@ import emd { Decomposition, Oscillation }
 import math { pi }
 import ./by_hand { times }
 import ./checked
-import ./signals { distance, plus, rise, tone }
+import ./drift_shapes { rise }
+import ./signals { distance, plus, tone }
 
 const factors = [(1.0).ldexp(900), (1.0).ldexp(-900)]
 

@@ -14,24 +14,16 @@ pub fn white_noise(size: Size, seed: Int) -> List<F64> {
   noise
 }
 
-// None of these has more than two turning points, so each is a trend.
-pub type Shape = line | bowl | cubic | one_cycle | growth | settling | s_curve
-
-// The drift spans about `height`, and a negative height turns it over.
-pub fn drift(size: Size, shape: Shape, height: F64) -> List<F64> {
-  List.filled_by(size, i => {
-    t = F64(i) / F64(size)
-    height * match shape {
-      :line => t
-      :bowl => (2.0 * t - 1.0).powi(2)
-      :cubic => 5.0 * (t - 0.1) * (t - 0.5) * (t - 0.9)
-      :one_cycle => (tau * t).sin() / 2.0
-      :growth => (5.0 * (t - 1.0)).exp()
-      :settling => (1.0 + 10.0 * t).ln() / 2.4
-      :s_curve => (10.0 * (t - 0.5)).tanh() / 2.0
-    }
-  })
+// A tone whose amplitude falls by a factor of e in each `decay_time` samples.
+pub fn dying_tone(size: Size, period: F64, decay_time: F64, amplitude: F64 = 1.0) -> List<F64> {
+  ringing = tone(size, period, amplitude)
+  List.filled_by(size, i => (-F64(i) / decay_time).exp() * ringing[i])
 }
+
+// With so few levels, generated series are full of flat runs, ties and zeros.
+pub type Level = Int where -2 <= it <= 2
+
+pub fn series_of(levels: [Level]) -> List<F64> { levels.map(level => F64(level)) }
 
 pub fn plus(a: [F64], b: [F64]) -> List<F64> { List.filled_by(a.size, i => a[i] + b[i]) }
 
@@ -46,6 +38,15 @@ pub fn distance(a: [F64], b: [F64], margin: Size = 0) -> F64 {
   largest
 }
 
+// The root mean square of the error, over that of the truth.
+pub fn miss(values: [F64], truth: [F64]) -> F64 {
+  root_mean_square(minus(values, truth)) / root_mean_square(truth)
+}
+
+pub fn root_mean_square(values: [F64]) -> F64 {
+  (math.dot(values, values) / F64(values.size)).sqrt()
+}
+
 pub fn median(values: [F64]) -> F64 { values.sorted()[values.size / 2] }
 
 // Four seconds at 1000 Hz, of a rhythm that goes from 20 Hz to 60 Hz.
@@ -54,9 +55,4 @@ pub fn chirp() -> List<F64> {
     t = F64(i) / 1000.0
     (tau * (20.0 * t + 5.0 * t * t)).sin()
   })
-}
-
-// Goes from about 0 to about `height`, most steeply at its middle, and is level at both ends.
-pub fn rise(size: Size, height: F64) -> List<F64> {
-  List.filled_by(size, i => height / (1.0 + (F64(size / 2 - i) / (F64(size) / 20.0)).exp()))
 }

@@ -1,9 +1,8 @@
 // From a series to its rhythms, where noise has spread each over several oscillations.
 
 import emd { Decomposition, Gathered, Gathering, Noise, Options }
-import math
 import ./checked
-import ./signals { chirp, distance, minus, plus, tone }
+import ./signals { chirp, distance, miss, plus, tone }
 
 fn with_noise(series: [F64], seed: Int, sample_rate: emd.Positive = 1.0) -> Decomposition {
   emd.decompose_with_noise(series, Noise { seed }, Options { sample_rate })
@@ -21,12 +20,6 @@ fn gather_back(
   for rhythm in gathered.rhythms { total = plus(total, rhythm.values) }
   expect distance(total, series) < 1e-13
   gathered
-}
-
-// The root mean square of the error, over that of the truth.
-fn miss(values: [F64], truth: [F64]) -> F64 {
-  errors = minus(values, truth)
-  (math.dot(errors, errors) / math.dot(truth, truth)).sqrt()
 }
 
 test "a chirp and a slow tone come back whole" {
