@@ -18,7 +18,7 @@ test "a cosine becomes a sine" {
   expect distance(transform(tone(64, period, phase: pi / 2.0)), tone(64, period)) < 1e-12
 }
 
-test "it agrees with the textbook sum" {
+test "the transform agrees with the textbook sum" {
   (size, period) = each((0, 2), (1, 2), (2, 2), (3, 4), (4, 4), (5, 8), (100, 128), (512, 512))
   series = white_noise(size, size)
   expect distance(transform(series), plain_transform(series, period)) < 1e-12

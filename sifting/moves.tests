@@ -22,6 +22,6 @@ test "moves are steady if they repeat to within a quarter, leaving out those at 
   expect steady_height(made_by([-50.0, 4.0, 3.0, 7.0, 6.0, 11.5, 10.5, 99.0]), 5) == 0.0
 }
 
-test "they have to last as long, too" {
+test "moves that are alike in height aren't steady unless they last as long" {
   expect steady_height(made_by([0.0, 4.0, 3.0, 7.0, 6.0, 7.0, 8.0, 10.0, 9.0, 99.0]), 5) == 0.0
 }

@@ -11,7 +11,7 @@ test "the slower of two tones is left" {
   expect distance(slow_part(plus(tone(1000, 20.0), slow), 0.0, usual), slow, margin: 60) < 0.02
 }
 
-test "a faint slow tone is left too" {
+test "a faint slow tone is left under a strong fast one" {
   slow = tone(1000, 170.0, 1e-4)
   expect distance(slow_part(plus(tone(1000, 20.0), slow), 0.0, usual), slow, margin: 60) < 1e-6
 }
@@ -67,7 +67,7 @@ test "what's sifted out of noise is clean" {
   expect shape.is_clean(minus(series, slow_part(series, 0.0, usual)))
 }
 
-test "the size of a series makes no difference" {
+test "the size of a series makes no difference to its sifting" {
   series = white_noise(100, 2)
   (exponent, depth) = (each(-900, 1022), each(0.0, 0.1))
   scaled = slow_part(series.map(value => value.ldexp(exponent)), depth.ldexp(exponent), usual)

@@ -44,7 +44,7 @@ test "a large slow oscillation counts, even on a drift" {
   expect (about_trend(series) / standard_deviation(rhythm)).is_near(1.0, 0.1)
 }
 
-test "the size of a series makes no difference" {
+test "the size of a series makes no difference to how its spread is found" {
   series = plus(white_noise(100, 0), drift(100, :bowl, 20.0))
   exponent = each(-900, 1000)
   scaled = series.map(value => value.ldexp(exponent))

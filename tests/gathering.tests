@@ -77,7 +77,7 @@ test "a group that's too large isn't refused if it cancels in the leftover" {
   expect checked.gather(found, Gathering { least_share: 1.0 }).leftover == huge
 }
 
-test "an altered decomposition is refused" {
+test "gather refuses an altered decomposition" {
   short = Decomposition { ..three_oscillations(), trend: List.filled(7, 0.0) }
   expect emd.gather(short, 1.0) fails :wrong_length(0)
 

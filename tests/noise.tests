@@ -1,8 +1,11 @@
+// Decomposing with noise, as a caller sees it.
+
 import emd { Decomposition, Noise, Options, Oscillation }
 import math { tau }
 import ./checked
+import ./drift_shapes { drift, gradual_shapes }
 import ./rules { count_turns, expect_rules_hold }
-import ./signals { Level, distance, plus, series_of, tone, white_noise }
+import ./signals { Level, distance, minus, plus, root_mean_square, series_of, tone, white_noise }
 
 const few = Noise { pairs: 2 }
 
@@ -86,6 +89,24 @@ test "faint noise changes little" {
   series = white_noise(100, 0)
   faint = checked.decompose_with_noise(series, Noise { ..few, strength: 1e-9 })
   expect distance(faint.oscillations[0].values, emd.decompose(series).oscillations[0].values) < 1e-8
+}
+
+// Two seeds disagree by more, the stronger the noise is.
+fn effect_of_noise(series: [F64]) -> F64 {
+  fastest = [0, 1].map(seed => {
+    emd.decompose_with_noise(series, Noise { pairs: 2, seed }).oscillations[0].values
+  })
+
+  root_mean_square(minus(fastest[0], fastest[1]))
+}
+
+// The steepest of these drifts hide some of the hiss's turning points, which lessens the effect.
+test "the noise is as strong on a drift of any shape as it is on a level" {
+  hiss = white_noise(2000, each(0..3))
+  (on_level, shape) = (effect_of_noise(hiss), each(gradual_shapes))
+  for height in [3.0, -30.0, 100.0] {
+    expect 0.75 < effect_of_noise(plus(hiss, drift(2000, shape, height))) / on_level < 1.15
+  }
 }
 
 test "noise that changes no sample changes nothing, even close to rounding" {

@@ -84,7 +84,7 @@ test "only what I'd get back can be too large" {
   expect checked.gather_groups(square, []).leftover == square.oscillations[0].values
 }
 
-test "an altered decomposition is refused" {
+test "gather_groups refuses an altered decomposition" {
   var found = three_oscillations()
   found.trend[7] = F64.infinity()
   expect emd.gather_groups(found, 1.0, []) fails :trend_not_finite

@@ -49,6 +49,9 @@ pub fn root_mean_square(values: [F64]) -> F64 {
 
 pub fn median(values: [F64]) -> F64 { values.sorted()[values.size / 2] }
 
+// About a year of hourly samples.
+pub fn tide() -> List<F64> { tone(8000, 12.42) }
+
 // Four seconds at 1000 Hz, of a rhythm that goes from 20 Hz to 60 Hz.
 pub fn chirp() -> List<F64> {
   List.filled_by(4000, i => {

@@ -47,7 +47,7 @@ test "the parts stay in proportion wherever the series is quiet, however long it
   expect_in_proportion(series, emd.decompose(series, each(Options {}, thorough)))
 }
 
-test "they also do with noise, however faint" {
+test "with noise, however faint, the parts stay in proportion wherever the series is quiet" {
   series = recording(:hiss, each(Quiet.all), each(0..2))
   noise = Noise { pairs: 1, strength: each(0.2, 1e-30) }
   expect_in_proportion(series, emd.decompose_with_noise(series, noise, thorough))

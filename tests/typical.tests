@@ -4,7 +4,7 @@ import emd
 import ./by_hand { built, rhythm_of }
 import ./checked
 import ./gathering_rules { typical_frequency }
-import ./signals { plus, tone, white_noise }
+import ./signals { plus, tide, tone, white_noise }
 
 fn typical_period(series: [F64]) -> F64 {
   checked.only_rhythm(checked.decompose(series)).typical_period() else F64.nan()
@@ -20,7 +20,7 @@ test "a sawtooth and a square wave have their own period" {
   expect 97.0 <= typical_period(List.filled_by(2000, i => F64(Int(i % 100 < 50)))) <= 103.0
 }
 
-test "a tide has its own period" { expect 12.41 <= typical_period(tone(8000, 12.42)) <= 12.43 }
+test "a tide has its own period" { expect 12.41 <= typical_period(tide()) <= 12.43 }
 
 test "cycles that are three times as loud count nine times as much" {
   found = built([tone(1000, 40.0) + tone(1000, 20.0, 3.0)])
