@@ -4,7 +4,9 @@ import emd
 import math { tau }
 import random
 
-fn check(name: Str, series: [F64], found: emd.Decomposition) {
+// The series is white noise, so this also checks for about one oscillation to an octave, and that
+// each has the right periods.
+fn check_parts_add_back(name: Str, series: [F64], found: emd.Decomposition) {
   var worst = 0.0
   for i, value in series {
     var total = found.trend[i]
@@ -33,14 +35,11 @@ fn check_periods(periods: [F64?], frequencies: [F64]) {
   }
 }
 
-fn check_gathering(
-  series: [F64],
-  found: emd.Decomposition,
-  settings: emd.Gathering,
-  allowed: Duration,
-) {
+// Checks that gathering takes no longer than is allowed, that its parts add back, and that each
+// rhythm has the right periods.
+fn check_gathering(series: [F64], found: emd.Decomposition, allowed: Duration) {
   start = Clock.monotonic()
-  gathered = emd.gather(found, 1.0, settings)
+  gathered = emd.gather(found, 1.0)
   took = Clock.monotonic() - start
 
   var worst = 0.0
@@ -84,13 +83,13 @@ fn main() {
   start = Clock.monotonic()
   plain = emd.decompose(series)
   took = Clock.monotonic() - start
-  check("a million samples", series, plain)
+  check_parts_add_back("a million samples", series, plain)
   if not plain.oscillations.all(each => each.is_clean) { panic("an oscillation isn't clean") }
-  check_gathering(series, plain, emd.Gathering {}, took)
+  check_gathering(series, plain, took)
 
   (part, noise) = (series[..10_000], emd.Noise { pairs: 20 })
   assisted = emd.decompose_with_noise(part, noise)
-  check("ten thousand, with noise", part, assisted)
+  check_parts_add_back("ten thousand, with noise", part, assisted)
   if assisted != emd.decompose_with_noise(part, noise) { panic("the same seed gave two answers") }
 
   check_drift_and_rest()
