@@ -2,7 +2,7 @@
 // turning points, and envelopes through those can take its whole rise or fall for a cycle.
 
 import ./envelopes
-import ./moves { Move, lie_within }
+import ./moves { Move, moves_lie_within }
 import ./ripples
 import ./shape
 import ./sift
@@ -59,7 +59,7 @@ pub fn keep_in(
 // they allow, or none if the proposal can stand.
 fn wiggles_outswung_by(proposed: [F64], remainder: [F64]) -> Wiggles? {
   require proposed.size == remainder.size
-  claim if result is some(wiggles) { lie_within(wiggles.moves, remainder.size) }
+  claim if result is some(wiggles) { moves_lie_within(wiggles.moves, remainder.size) }
 
   fast = List.filled_by(remainder.size, i => remainder[i] - proposed[i])
   swing = ripples.magnitude(fast)
@@ -78,7 +78,7 @@ fn sift_wiggles_alone(
   ripple_depth: F64,
   settings: sift.Settings,
 ) -> List<F64> {
-  proved require lie_within(wiggles.moves, remainder.size)
+  proved require moves_lie_within(wiggles.moves, remainder.size)
   claim result.size == remainder.size
 
   steep = steep_part(remainder, wiggles.moves, wiggles.allowed_swing, wiggles.depth)
@@ -122,7 +122,7 @@ fn swing_of_wiggles(all: [Move], depth: F64) -> F64 {
 // Returns a curve that makes nearly all of each move that's higher than `allowed`, and is level
 // elsewhere. Without it, the series turns in the same places, and those moves are wiggles too.
 fn steep_part(series: [F64], all: [Move], allowed: F64, depth: F64) -> List<F64> {
-  proved require lie_within(all, series.size)
+  proved require moves_lie_within(all, series.size)
   claim result.size == series.size
 
   var steep = List.filled(series.size, 0.0)
@@ -140,7 +140,7 @@ fn steep_part(series: [F64], all: [Move], allowed: F64, depth: F64) -> List<F64>
 // Levels off each wiggle that's no deeper than the moves beside it, at its middle. They all go the
 // same way as the shallowest, so that what's taken off is clean.
 fn without_shallowest(series: [F64], all: [Move], depth: F64) -> List<F64> {
-  proved require lie_within(all, series.size)
+  proved require moves_lie_within(all, series.size)
   claim result.size == series.size
 
   var flat = copy series

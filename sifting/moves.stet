@@ -1,30 +1,26 @@
 // Reads a series as the moves that it makes from one turning point to the next.
 
+import ./shape
+
 // A rise or a fall, from sample `start` to sample `end`.
 pub data Move { start: Size, end: Size, from: F64, to: F64 }
 
 // Returns the moves in order. The ends of the series cut the first and the last one short.
 pub fn made_by(series: [F64]) -> List<Move> {
-  claim lie_within(result, series.size)
+  claim moves_lie_within(result, series.size)
 
-  var moves = List<Move>(), start = 0, heading = 0
-  for i in 1..series.size {
-    step = Int(series[i] > series[i - 1]) - Int(series[i] < series[i - 1])
-    if step == 0 { continue }
-    if step == -heading {
-      moves.push(Move { start, end: i - 1, from: series[start], to: series[i - 1] })
-      start = i - 1
-    }
-
-    heading = step
-  }
+  var moves = List<Move>(), start = 0
+  _ = shape.walk_turns(series, turn => {
+    moves.push(Move { start, end: turn.last, from: series[start], to: series[turn.last] })
+    start = turn.last
+  })
 
   last = series.last() else return moves
   moves.push(Move { start, end: series.size - 1, from: series[start], to: last })
   moves
 }
 
-pub spec fn lie_within(moves: [Move], size: Int) -> Bool {
+pub spec fn moves_lie_within(moves: [Move], size: Int) -> Bool {
   every move in moves { move.start <= move.end < size }
 }
 

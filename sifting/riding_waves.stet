@@ -1,7 +1,7 @@
 // Finds where an oscillation still needs sifting. A riding wave is a peak that isn't above zero or
 // a trough that isn't below it, and an oscillation that has none is clean.
 
-import ./shape { Point, Turns, lie_within }
+import ./shape { Point, Turns, points_lie_within }
 
 // How many peaks or troughs away from a riding wave its weight reaches 0. With 1, the fade is so
 // abrupt that it often makes new riding waves.
@@ -9,7 +9,7 @@ const reach = 2
 
 // Returns a weight for each sample, which is 1 at a riding wave and fades smoothly to 0 around it.
 pub fn weights(size: Size, turns: Turns) -> List<F64> {
-  proved require lie_within(turns.peaks, size) and lie_within(turns.troughs, size)
+  proved require points_lie_within(turns.peaks, size) and points_lie_within(turns.troughs, size)
   claim result.size == size
 
   var weight = List.filled(size, 0.0)
@@ -27,7 +27,7 @@ pub fn weights(size: Size, turns: Turns) -> List<F64> {
 // Where the series ends within reach, the weight stays at 1 on that side.
 fn raise_around(turns: [Point], k: Int, edit weight: [F64]) {
   require 0 <= k < turns.size
-  proved require lie_within(turns, weight.size)
+  proved require points_lie_within(turns, weight.size)
 
   (before, center, after) = (turns.get(k - reach), turns[k].at, turns.get(k + reach))
   start = if before is some(turn) { sample_after(turn) } else { 0 }

@@ -4,7 +4,7 @@ import math
 import ./envelopes
 import ./riding_waves
 import ./ripples
-import ./shape { lie_within }
+import ./shape { points_lie_within }
 
 pub data Settings { tolerance: F64, max_sifts: Int }
 
@@ -84,7 +84,8 @@ fn cut_off(edit midline: [F64], slow: [F64], limits: (F64, F64)) {
 // tight, since ones that cross each other can average to zero there, and leave the wave for good.
 fn midline_near_riding_waves(series: [F64], turns: shape.Turns) -> List<F64> {
   require series.size >= 1, turns.peaks.size >= 1, turns.troughs.size >= 1
-  proved require lie_within(turns.peaks, series.size) and lie_within(turns.troughs, series.size)
+  proved require points_lie_within(turns.peaks, series.size)
+    and points_lie_within(turns.troughs, series.size)
   claim result.size == series.size
 
   var midline = envelopes.midline(series, turns, :tight)
