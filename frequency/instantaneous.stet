@@ -2,9 +2,10 @@
 // transform trace a point that circles the origin, and those two are its speed and its radius.
 
 import math { pi, tau }
-import ../sifting/definitions { is_finite_series, was_positive, zero_crossings }
+import ../sifting/definitions { is_finite_series }
 import ../sifting/ripples
 import ./continuation
+import ./half_turns
 import ./hilbert
 import ./rests
 
@@ -69,7 +70,7 @@ fn angles_swept(x: [F64], y: [F64]) -> List<F64> {
   claim result.size == x.size - 1
 
   angles = angles_within_halves(x, y)
-  turns = half_turns(x, angles)
+  turns = half_turns.gained_by_each_sample(x, angles)
   List.filled_by(
     x.size - 1,
     i => angles[i + 1] - angles[i] + pi * (F64(turns[i + 1]) - F64(turns[i])),
@@ -92,43 +93,4 @@ fn angles_within_halves(x: [F64], y: [F64]) -> List<F64> {
   }
 
   angles
-}
-
-// Returns the half turns that the point has gained by each sample.
-fn half_turns(x: [F64], angles: [F64]) -> List<Int> {
-  require angles.size == x.size
-  claim result.size == x.size
-  claim every i, turns in result { turns <= zero_crossings(x[..i + 1]) }
-
-  (full_low, full_high) = ((x.min() else 0.0) / 2.0, (x.max() else 0.0) / 2.0)
-  var all = List<Int>(), turns = 0, is_positive: Bool? = none
-  var turns_when_full = -1, was_positive_when_full: Bool? = none
-  for i, value in x {
-    invariant is_positive == was_positive(x[..i]) and -i <= turns <= zero_crossings(x[..i]) <= i
-    invariant if is_positive is none { was_positive_when_full is none }
-    invariant turns_when_full + Int(is_positive != was_positive_when_full or is_positive is none)
-      <= zero_crossings(x[..i])
-    invariant all.size == i and every k, each in all { each <= zero_crossings(x[..k + 1]) }
-
-    if value > 0.0 or value < 0.0 {
-      // Samples can't tell a step backward from the rest of a turn forward. An oscillation moves by
-      // up to half a turn a sample, so this takes whichever is nearer to that range.
-      if i > 0 and is_positive == (value < 0.0) {
-        turns += if angles[i] - angles[i - 1] > pi / 2.0 { -1 } else { 1 }
-      }
-
-      is_positive = value > 0.0
-    }
-
-    // A swing of full size is never a slip, even if something slower has pushed y off center.
-    if (value <= full_low or value >= full_high) and is_positive != was_positive_when_full {
-      turns = max(turns, turns_when_full + 1)
-      turns_when_full = turns
-      was_positive_when_full = is_positive
-    }
-
-    all.push(turns)
-  }
-
-  all
 }
