@@ -187,8 +187,8 @@ pub fn gather(
   joined = joining.join_alike(found, settings.likeness)
   rhythms.gather(found, joined, sample_rate, (group, share) => {
     if share < settings.least_share { return none }
-    measures = group.measure()
-    if group.could_be_hiss(measures, settings.hiss) { none } else { measures }
+    summary = group.summarize()
+    if group.could_be_hiss(summary, settings.hiss) { none } else { summary }
   })
 }
 
@@ -212,7 +212,7 @@ pub fn gather_groups(found: Decomposition, sample_rate: Positive, groups: [List<
   refusals.check_decomposition(found)
   refusals.check_groups(groups, found.oscillations.size)
   rhythms.gather(found, listing.with_unlisted(found, groups), sample_rate, (group, _) => {
-    if groups.any(listed => listed.has(group.members[0])) { group.measure() } else { none }
+    if groups.any(listed => listed.has(group.members[0])) { group.summarize() } else { none }
   })
 }
 
@@ -274,7 +274,6 @@ fn Options.settings(self) -> sift.Settings {
 }
 
 fn describe(take parts: extraction.Parts, sample_rate: F64) -> Decomposition fails Problem {
-  proved require every values in parts.oscillations { values.size >= 2 }
   claim if succeeds {
     identical(values_of(result.oscillations), (old parts).oscillations[..])
       and identical(result.trend, (old parts).trend)

@@ -13,11 +13,16 @@ import ./rests
 pub data Measures { frequency: List<F64>, amplitude: List<F64> }
 
 pub fn measure(values: [F64]) -> Measures {
-  require values.size >= 2
+  claim result.frequency.size == values.size and result.amplitude.size == values.size
 
   // The prover can't follow `atan2`, or the sizes in a Fourier transform.
   tested claim if is_finite_series(values, values.size) {
     every cycles in result.frequency { 0.0 <= cycles <= 0.5 }
+  }
+
+  // A phase can't move within one sample.
+  if values.size < 2 {
+    return Measures { frequency: values.map(_ => 0.0), amplitude: values.map(value => value.abs()) }
   }
 
   // Scaling by a power of two is exact, and keeps products clear of overflow and underflow.

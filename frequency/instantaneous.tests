@@ -63,6 +63,11 @@ test "silence has no frequency and no amplitude" {
   expect measure([0.0, -0.0, 0.0]) == Measures { frequency: [0.0; 3], amplitude: [0.0; 3] }
 }
 
+test "a lone sample has no frequency, and its size as its amplitude" {
+  expect measure([-3.0]) == Measures { frequency: [0.0], amplitude: [3.0] }
+  expect measure([]) == Measures { frequency: [], amplitude: [] }
+}
+
 test "the size of an oscillation changes only its amplitude" {
   values = white_noise(50, 0)
   exponent = each(-900, 900)

@@ -3,7 +3,7 @@
 
 import math
 import ../emd { Decomposition }
-import ../frequency/instantaneous
+import ../frequency/instantaneous { Measures }
 import ../frequency/typical
 import ../sifting/ripples
 import ./likeness { Precise, sum_of_products }
@@ -14,8 +14,9 @@ import ./terms { are_in_range, comes_before, is_group, is_whole_and_finite }
 // size, unless they're all zeros. `energy` is that of `scaled`.
 pub data Group { members: List<Int>, scaled: List<F64>, exponent: Exponent, energy: Precise }
 
-// The frequencies are in cycles per sample. An amplitude that's too large is an infinity.
-pub data Measures { frequency: List<F64>, amplitude: List<F64>, typical_frequency: F64 }
+// All that's measured from a group's sum, with frequencies in cycles per sample. An amplitude
+// that's too large is an infinity.
+pub data Summary { frequency: List<F64>, amplitude: List<F64>, typical_frequency: F64 }
 
 type Exponent = Int where -1200 <= it <= 1200
 
@@ -46,26 +47,17 @@ pub fn Group.likeness(self, other: Group) -> F64 {
   likeness.from_sums(sum_of_products(@scaled, other.scaled), @energy, other.energy)
 }
 
-pub fn Group.measure(self) -> Measures {
+pub fn Group.summarize(self) -> Summary {
   claim result.frequency.size == @scaled.size and result.amplitude.size == @scaled.size
 
-  // Only a decomposition that's built by hand has oscillations too short for a phase to move.
-  instantaneous.Measures { frequency, amplitude } = if @scaled.size >= 2 {
-    instantaneous.measure(@scaled)
-  } else {
-    instantaneous.Measures {
-      frequency: @scaled.map(_ => 0.0),
-      amplitude: @scaled.map(x => x.abs()),
-    }
-  }
-
+  Measures { frequency, amplitude } = instantaneous.measure(@scaled)
   typical_frequency = typical.frequency_of(@scaled, frequency, amplitude)
-  Measures { frequency, amplitude: amplitude.map(each => each.ldexp(@exponent)), typical_frequency }
+  Summary { frequency, amplitude: amplitude.map(each => each.ldexp(@exponent)), typical_frequency }
 }
 
 // Whether white noise with a standard deviation of `hiss` could have made the group.
-pub fn Group.could_be_hiss(self, measures: Measures, hiss: F64) -> Bool {
-  cycles = measures.typical_frequency * F64(@scaled.size)
+pub fn Group.could_be_hiss(self, summary: Summary, hiss: F64) -> Bool {
+  cycles = summary.typical_frequency * F64(@scaled.size)
 
   // If this overflows or underflows, it's so far from the energy that the answer is still right.
   scaled_hiss = hiss.ldexp(-@exponent)

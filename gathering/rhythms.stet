@@ -3,7 +3,7 @@
 import ../emd { Decomposition, Gathered, Rhythm }
 import ../sifting/definitions { is_finite_series }
 import ../sifting/shape
-import ./groups { Group, Measures, are_in_order }
+import ./groups { Group, Summary, are_in_order }
 import ./refusals { Refusal, check_fits }
 import ./sums
 import ./terms {
@@ -11,13 +11,13 @@ import ./terms {
   is_whole_and_finite, uses_each_once,
 }
 
-// `measure_if_kept` is given each group and its share, and returns none to set the group aside.
+// `summarize_if_kept` is given each group and its share, and returns none to set the group aside.
 // Measuring takes most of the time, so it's done at most once for a group.
 pub fn gather(
   found: Decomposition,
   all: [Group],
   sample_rate: F64,
-  measure_if_kept: fn(Group, F64) -> Measures?,
+  summarize_if_kept: fn(Group, F64) -> Summary?,
 ) -> Gathered fails Refusal {
   proved require is_whole_and_finite(found), every group in all { group.is_from(found) }
   proved require are_in_order(all)
@@ -40,8 +40,8 @@ pub fn gather(
         and every later in k..all.size { comes_before(rhythm.members, all[later].members) }
     }
 
-    measures = measure_if_kept(group, shares[k]) else continue
-    rhythms.push(describe(found, group.members, measures, shares[k], sample_rate))
+    summary = summarize_if_kept(group, shares[k]) else continue
+    rhythms.push(describe(found, group.members, summary, shares[k], sample_rate))
   }
 
   numbers = List.filled_by(found.oscillations.size, number => number)
@@ -55,13 +55,13 @@ pub fn gather(
 fn describe(
   found: Decomposition,
   members: [Int],
-  take measures: Measures,
+  take summary: Summary,
   share: F64,
   sample_rate: F64,
 ) -> Rhythm fails Refusal {
   proved require is_whole_and_finite(found), are_in_range(members, found.oscillations.size)
-  proved require measures.frequency.size == found.trend.size
-  proved require measures.amplitude.size == found.trend.size
+  proved require summary.frequency.size == found.trend.size
+  proved require summary.amplitude.size == found.trend.size
   claim if succeeds {
     is_finite_rhythm(result, found.trend.size) and has_right_mark(result)
   }
@@ -71,11 +71,11 @@ fn describe(
 
   // A group's scaled values may have lost those that are tiny beside its largest.
   values = sums.add_up(found, members).samples()
-  frequency = measures.frequency.map(cycles => cycles * sample_rate)
-  typical_frequency = measures.typical_frequency * sample_rate
+  frequency = summary.frequency.map(cycles => cycles * sample_rate)
+  typical_frequency = summary.typical_frequency * sample_rate
   check_fits(values)
   check_fits(frequency)
-  check_fits(measures.amplitude)
+  check_fits(summary.amplitude)
   check_fits([typical_frequency, share])
 
   is_clean = shape.is_clean(values)
@@ -83,7 +83,7 @@ fn describe(
     members,
     values,
     frequency,
-    amplitude: measures.amplitude,
+    amplitude: summary.amplitude,
     is_clean,
     typical_frequency,
     share,
