@@ -3,7 +3,7 @@
 
 import math { pi, tau }
 import ../sifting/definitions { is_finite_series }
-import ../sifting/ripples
+import ../sifting/floats { Scaled }
 import ./continuation
 import ./half_turns
 import ./hilbert
@@ -25,9 +25,8 @@ pub fn measure(values: [F64]) -> Measures {
     return Measures { frequency: values.map(_ => 0.0), amplitude: values.map(value => value.abs()) }
   }
 
-  // Scaling by a power of two is exact, and keeps products clear of overflow and underflow.
-  (_, exponent) = ripples.magnitude(values).frexp()
-  x = values.map(value => value.ldexp(-exponent))
+  scaled = Scaled(values)
+  x = scaled.values
   var y = List<F64>()
   for end in rests.stretch_ends(x) { y.append(transform(x[y.size..end])) }
 
@@ -37,7 +36,7 @@ pub fn measure(values: [F64]) -> Measures {
     frequency: List.filled_by(x.size, i => {
       (steps[max(i - 1, 0)] + steps[min(i, x.size - 2)]) / (2.0 * tau)
     }),
-    amplitude: List.filled_by(x.size, i => x[i].hypot(y[i]).ldexp(exponent)),
+    amplitude: List.filled_by(x.size, i => scaled.unscale(x[i].hypot(y[i]))),
   }
 }
 

@@ -5,7 +5,7 @@ import math
 import ../emd { Decomposition }
 import ../frequency/instantaneous { Measures }
 import ../frequency/typical
-import ../sifting/ripples
+import ../sifting/floats { Scaled }
 import ./likeness { Precise, sum_of_products }
 import ./sums
 import ./terms { are_in_range, comes_before, is_group, is_whole_and_finite }
@@ -25,8 +25,7 @@ pub fn Group.new(found: Decomposition, take members: List<Int>) -> Group {
   claim result.members == old members and result.scaled.size == found.trend.size
 
   sum = sums.add_up(found, members)
-  (_, exponent) = ripples.magnitude(sum.values).frexp()
-  scaled = sum.values.map(value => value.ldexp(-exponent))
+  Scaled { values: scaled, exponent } = Scaled(sum.values)
   energy = sum_of_products(scaled, scaled)
   Group { members, scaled, exponent: sum.exponent + exponent, energy }
 }

@@ -2,6 +2,7 @@
 
 import math
 import ./envelopes
+import ./floats { Scaled }
 import ./riding_waves
 import ./ripples
 import ./shape { points_lie_within }
@@ -15,11 +16,9 @@ pub fn slow_part(series: [F64], ripple_depth: F64, settings: Settings) -> List<F
   claim never panics
   claim terminates
 
-  // Scaling by a power of two is exact, and keeps the splines clear of overflow and underflow.
-  (_, exponent) = ripples.magnitude(series).frexp()
-  scaled = series.map(value => value.ldexp(-exponent))
-  slow = sum_of_midlines(scaled, ripple_depth.ldexp(-exponent), settings)
-  slow.map(value => value.ldexp(exponent))
+  scaled = Scaled(series)
+  slow = sum_of_midlines(scaled.values, scaled.scale(ripple_depth), settings)
+  slow.map(value => scaled.unscale(value))
 }
 
 // The slow part is kept as a sum of splines, and not found by subtracting the oscillation at the

@@ -5,6 +5,7 @@ import math
 import ./drift
 import ./ensemble { Ensemble }
 import ./envelopes { has_wiggles }
+import ./floats { Scaled }
 import ./ripples
 import ./spread { least_noticed, standard_deviation }
 
@@ -49,14 +50,14 @@ pub fn sift_on_the_level(
   plus(slow, line)
 }
 
-// Fits by least squares. Scaling keeps the sums clear of overflow and underflow.
+// Fits by least squares.
 fn best_line(series: [F64]) -> List<F64> {
   claim result.size == series.size
 
-  (_, exponent) = ripples.magnitude(series).frexp()
+  scaled = Scaled(series)
   times = List.filled_by(series.size, i => F64(i) - F64(series.size - 1) / 2.0)
-  slope = math.dot(times, series.map(value => value.ldexp(-exponent))) / math.dot(times, times)
-  times.map(time => (slope * time).ldexp(exponent))
+  slope = math.dot(times, scaled.values) / math.dot(times, times)
+  times.map(time => scaled.unscale(slope * time))
 }
 
 fn plus(a: [F64], b: [F64]) -> List<F64> {

@@ -6,7 +6,7 @@
 
 import math
 import ./envelopes
-import ./ripples
+import ./floats { Scaled }
 
 // A drift is only noticed if it multiplies a series' standard deviation by more than this. A curve
 // that's fitted to a series takes up a little of an oscillation too, even where there's no drift.
@@ -17,12 +17,9 @@ pub fn about_trend(series: [F64]) -> F64 {
   claim never panics
   claim terminates
 
-  // Scaling keeps the squares clear of overflow and underflow.
-  (_, exponent) = ripples.magnitude(series).frexp()
-  scaled = series.map(value => value.ldexp(-exponent))
-  (oscillating, whole) = (about_fitting_stretches(scaled), standard_deviation(scaled))
-  spread = if whole <= least_noticed * oscillating { whole } else { oscillating }
-  spread.ldexp(exponent)
+  scaled = Scaled(series)
+  (oscillating, whole) = (about_fitting_stretches(scaled.values), standard_deviation(scaled.values))
+  scaled.unscale(if whole <= least_noticed * oscillating { whole } else { oscillating })
 }
 
 // Doubles the stretches for as long as there are slower cycles to find. The outline has eight
@@ -99,10 +96,8 @@ fn cubic_terms(i: Int, size: Int) -> [F64; 4] {
 }
 
 pub fn standard_deviation(series: [F64]) -> F64 {
-  // Scaling keeps the squares clear of overflow and underflow.
-  (_, exponent) = ripples.magnitude(series).frexp()
-  scaled = series.map(value => value.ldexp(-exponent))
-  mean = math.sum(scaled) / F64(scaled.size)
-  variance = math.sum_of(scaled, value => (value - mean) * (value - mean)) / F64(scaled.size)
-  variance.sqrt().ldexp(exponent)
+  scaled = Scaled(series)
+  mean = math.sum(scaled.values) / F64(series.size)
+  variance = math.sum_of(scaled.values, value => (value - mean) * (value - mean)) / F64(series.size)
+  scaled.unscale(variance.sqrt())
 }
