@@ -18,9 +18,10 @@ import ./gathering/refusals
 import ./gathering/rhythms
 import ./sifting/adding_back { adds_back }
 import ./sifting/definitions {
-  is_all_trend, is_finite_series, is_first_not_finite, turning_points, zero_crossings,
+  counts_as_clean, is_all_trend, is_finite_series, is_first_not_finite, turning_points,
 }
 import ./sifting/extraction
+import ./sifting/floats { are_finite }
 import ./sifting/methods
 import ./sifting/shape
 import ./sifting/sift
@@ -127,7 +128,7 @@ pub fn decompose(series: [F64], options: Options = Options {}) -> Decomposition 
   claim never panics except ["deep recursion"]
 
   parts = methods.without_noise(series, options.give_up_after, options.settings())
-  describe(parts, options.sample_rate)
+  build_or_refuse_decomposition(parts, options.sample_rate)
 }
 
 // Like `decompose`, but averages each oscillation over many noisy copies of the series. That keeps
@@ -160,7 +161,7 @@ pub fn decompose_with_noise(
   claim never panics except ["deep recursion"]
 
   parts = methods.with_noise(series, noise, options.give_up_after, options.settings())
-  describe(parts, options.sample_rate)
+  build_or_refuse_decomposition(parts, options.sample_rate)
 }
 
 // Joins neighboring oscillations that are alike into rhythms, and sets aside those that are faint
@@ -250,9 +251,7 @@ spec fn values_of(oscillations: [Oscillation]) -> [List<F64>] {
 }
 
 spec fn is_marked_rightly(found: Decomposition) -> Bool {
-  every each in found.oscillations {
-    each.is_clean == (-1 <= turning_points(each.values) - zero_crossings(each.values) <= 1)
-  }
+  every each in found.oscillations { each.is_clean == counts_as_clean(each.values) }
 }
 
 spec fn has_finite_samples(found: Decomposition, size: Int) -> Bool {
@@ -273,7 +272,9 @@ fn Options.settings(self) -> sift.Settings {
   sift.Settings { tolerance: @tolerance, max_sifts: @max_sifts }
 }
 
-fn describe(take parts: extraction.Parts, sample_rate: F64) -> Decomposition fails Problem {
+// Measures and marks each oscillation, or refuses if a measure is too large for an F64.
+fn build_or_refuse_decomposition(take parts: extraction.Parts, sample_rate: F64) -> Decomposition
+    fails Problem {
   claim if succeeds {
     identical(values_of(result.oscillations), (old parts).oscillations[..])
       and identical(result.trend, (old parts).trend)
@@ -292,8 +293,7 @@ fn describe(take parts: extraction.Parts, sample_rate: F64) -> Decomposition fai
   for values in take parts.oscillations {
     instantaneous.Measures { frequency: per_sample, amplitude } = instantaneous.measure(values)
     frequency = per_sample.map(cycles => cycles * sample_rate)
-    extraction.check_finite(frequency)
-    extraction.check_finite(amplitude)
+    if not (are_finite(frequency) and are_finite(amplitude)) { fail :overflow }
     is_clean = shape.is_clean(values)
     oscillations.push(Oscillation { values, frequency, amplitude, is_clean })
   }

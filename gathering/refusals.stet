@@ -1,6 +1,7 @@
 // What can't be gathered, and why.
 
 import ../emd { Decomposition }
+import ../sifting/floats { are_finite }
 import ./terms { are_listed_once, is_whole_and_finite }
 
 pub type Refusal =
@@ -31,10 +32,10 @@ pub fn check_decomposition(found: Decomposition) fails Refusal {
 
   for number, oscillation in found.oscillations {
     if oscillation.values.size != found.trend.size { fail :wrong_length(number) }
-    if not is_finite(oscillation.values) { fail :values_not_finite(number) }
+    if not are_finite(oscillation.values) { fail :values_not_finite(number) }
   }
 
-  if not is_finite(found.trend) { fail :trend_not_finite }
+  if not are_finite(found.trend) { fail :trend_not_finite }
 }
 
 // `count` is the number of oscillations.
@@ -55,9 +56,3 @@ pub fn check_groups(groups: [List<Int>], count: Size) fails Refusal {
     }
   }
 }
-
-pub fn check_fits(results: [F64]) fails Refusal {
-  if not is_finite(results) { fail :overflow }
-}
-
-fn is_finite(values: [F64]) -> Bool { values.all(value => value.is_finite()) }

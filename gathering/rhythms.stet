@@ -2,9 +2,10 @@
 
 import ../emd { Decomposition, Gathered, Rhythm }
 import ../sifting/definitions { is_finite_series }
+import ../sifting/floats { are_finite }
 import ../sifting/shape
 import ./groups { Group, Summary, are_in_order }
-import ./refusals { Refusal, check_fits }
+import ./refusals { Refusal }
 import ./sums
 import ./terms {
   are_apart, are_in_range, comes_before, has_right_mark, in_no_rhythm, is_finite_rhythm, is_sum_of,
@@ -41,18 +42,19 @@ pub fn gather(
     }
 
     summary = summarize_if_kept(group, shares[k]) else continue
-    rhythms.push(describe(found, group.members, summary, shares[k], sample_rate))
+    rhythms.push(build_or_refuse_rhythm(found, group.members, summary, shares[k], sample_rate))
   }
 
   numbers = List.filled_by(found.oscillations.size, number => number)
   set_aside = numbers.filter(number => not rhythms.any(rhythm => rhythm.members.has(number)))
   prove set_aside == in_no_rhythm(rhythms, found.oscillations.size)
   leftover = sums.add_up(found, set_aside).samples()
-  check_fits(leftover)
+  if not are_finite(leftover) { fail :overflow }
   Gathered { rhythms, leftover, trend: found.trend }
 }
 
-fn describe(
+// Builds a group's rhythm in the caller's units, or refuses if any of it is too large for an F64.
+fn build_or_refuse_rhythm(
   found: Decomposition,
   members: [Int],
   take summary: Summary,
@@ -73,10 +75,11 @@ fn describe(
   values = sums.add_up(found, members).samples()
   frequency = summary.frequency.map(cycles => cycles * sample_rate)
   typical_frequency = summary.typical_frequency * sample_rate
-  check_fits(values)
-  check_fits(frequency)
-  check_fits(summary.amplitude)
-  check_fits([typical_frequency, share])
+  if not (are_finite(values) and are_finite(frequency) and are_finite(summary.amplitude)) {
+    fail :overflow
+  }
+
+  if not are_finite([typical_frequency, share]) { fail :overflow }
 
   is_clean = shape.is_clean(values)
   Rhythm {

@@ -1,6 +1,7 @@
 // Adds oscillations up, sample by sample, without overflowing on the way.
 
 import ../emd { Decomposition }
+import ../sifting/floats { are_finite }
 import ./terms { are_in_range, is_sum_of, is_whole_and_finite, sum_at }
 
 // The sum is each of `values` times 2^exponent, which may be too large for an F64.
@@ -16,7 +17,7 @@ pub fn add_up(found: Decomposition, members: [Int]) -> Sum {
 
   // Halving loses the last bits of the smallest floats, so it's only done when it's needed.
   values = add_up_times(found, members, 1.0)
-  if values.all(value => value.is_finite()) { return Sum { values, exponent: 0 } }
+  if are_finite(values) { return Sum { values, exponent: 0 } }
   Sum { values: add_up_times(found, members, (1.0).ldexp(-headroom)), exponent: headroom }
 }
 

@@ -2,7 +2,7 @@
 // code that gathers.
 
 import ../emd { Decomposition, Gathered, Rhythm }
-import ../sifting/definitions { is_finite_series, turning_points, zero_crossings }
+import ../sifting/definitions { counts_as_clean, is_finite_series }
 
 pub spec fn is_whole_and_finite(found: Decomposition) -> Bool {
   is_finite_series(found.trend, found.trend.size)
@@ -22,7 +22,7 @@ pub spec fn is_finite_rhythm(rhythm: Rhythm, size: Int) -> Bool {
 }
 
 pub spec fn has_right_mark(rhythm: Rhythm) -> Bool {
-  rhythm.is_clean == (-1 <= turning_points(rhythm.values) - zero_crossings(rhythm.values) <= 1)
+  rhythm.is_clean == counts_as_clean(rhythm.values)
 }
 
 // The numbers of at least one oscillation, in rising order.

@@ -39,6 +39,10 @@ pub spec fn zero_crossings(series: [F64]) -> Int {
     + if has_flipped(was_positive(earlier), was_positive(series)) { 1 } else { 0 }
 }
 
+pub spec fn counts_as_clean(series: [F64]) -> Bool {
+  -1 <= turning_points(series) - zero_crossings(series) <= 1
+}
+
 // The depth of a wiggle that's taken for rounding, as NOTES.md gives it.
 pub spec fn rounding_of(series: [F64]) -> F64 {
   16.0 * F64.epsilon() * max(largest_size(series), F64.smallest_normal())

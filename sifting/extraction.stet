@@ -3,6 +3,7 @@
 import ./adding_back { adds_back }
 import ./definitions { is_all_trend, is_finite_series, is_first_not_finite, turning_points }
 import ./envelopes
+import ./floats { are_finite }
 import ./ripples
 import ./stopping { were_all_needed }
 
@@ -59,7 +60,7 @@ pub fn extract(series: [F64], give_up_after: Int, slow_part: fn([F64], F64) -> L
 
     proposed = slow_part(remainder, ripple_depth)
     if proposed.size != series.size { never }
-    check_finite(proposed)
+    if not are_finite(proposed) { fail :overflow }
 
     // This has to be the very oscillation that sifting found clean, so nothing is flattened first.
     fast = flat_difference(remainder, proposed, ripple_depth)
@@ -98,11 +99,7 @@ fn flat_difference(whole: [F64], part: [F64], depth: F64) -> List<F64> fails Pro
   claim if succeeds { result.size == whole.size }
 
   var difference = List.filled_by(whole.size, i => whole[i] - part[i])
-  check_finite(difference)
+  if not are_finite(difference) { fail :overflow }
   ripples.flatten(edit difference, depth)
   difference
-}
-
-pub fn check_finite(values: [F64]) fails Problem {
-  if values.any(value => not value.is_finite()) { fail :overflow }
 }

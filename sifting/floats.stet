@@ -22,3 +22,6 @@ pub inline fn Scaled.scale(self, number: F64) -> F64 { number.ldexp(-@exponent) 
 
 // Takes a number in the unit of the scaled values back to the series' own.
 pub inline fn Scaled.unscale(self, number: F64) -> F64 { number.ldexp(@exponent) }
+
+// Says whether the values are free of NaNs and infinities. A result that isn't has overflowed.
+pub fn are_finite(values: [F64]) -> Bool { values.all(value => value.is_finite()) }

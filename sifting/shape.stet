@@ -1,6 +1,6 @@
 // Finds where a series turns and where it crosses zero.
 
-import ./definitions { turning_points, was_positive, was_rising, zero_crossings }
+import ./definitions { counts_as_clean, turning_points, was_positive, was_rising, zero_crossings }
 
 // A peak or a trough. A flat one lies at the middle of its run, which may be between two samples.
 pub data Point { at: F64, value: F64 }
@@ -117,7 +117,7 @@ pub fn find_zero_crossings(series: [F64]) -> List<Int> {
 
 // Says whether the counts of turning points and zero crossings differ by at most one.
 pub fn is_clean(series: [F64]) -> Bool {
-  claim result == (-1 <= turning_points(series) - zero_crossings(series) <= 1)
+  claim result == counts_as_clean(series)
 
   (count_turning_points(series) - count_zero_crossings(series)).abs() <= 1
 }
