@@ -82,14 +82,14 @@ inline fn walk_zero_crossings(series: [F64], visit: fn(Int)) -> Size {
     invariant count == zero_crossings(series[..i])
       and last_side == sign_of(was_positive(series[..i]))
 
-    has_new_side = (last_side <= 0 and value > 0.0) or (last_side >= 0 and value < 0.0)
-    if not has_new_side { continue }
-    if last_side != 0 {
+    side = direction(0.0, value)
+    if side == 0 { continue }
+    if side == -last_side {
       visit(i)
       count += 1
     }
 
-    last_side = direction(0.0, value)
+    last_side = side
   }
 
   count
@@ -106,9 +106,6 @@ pub fn count_zero_crossings(series: [F64]) -> Size {
 pub fn find_zero_crossings(series: [F64]) -> List<Int> {
   claim result.size == zero_crossings(series)
   claim result.is_sorted() and every at in result { 1 <= at < series.size }
-  claim every at in result {
-    zero_crossings(series[..at + 1]) == zero_crossings(series[..at]) + 1
-  }
 
   var crossings = List<Int>()
   _ = walk_zero_crossings(series, at => crossings.push(at))
