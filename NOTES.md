@@ -17,7 +17,6 @@
 ## Other rules
 - A flat peak or trough is one turning point, at its middle. A pause on a slope isn't one, and nor is either end of the series.
 - A zero crossing is a change of sign between samples that aren't zero. Touching zero and going back isn't one.
-- A wiggle no deeper than 16 × 2^-52 of the largest sample is taken for rounding. It's flattened, and never becomes an oscillation. Below the smallest normal float, that depth stays at 16 of the smallest steps.
 - Every oscillation is sifted at least once, even if the remainder is already clean. So a faint slow rhythm is still separated from a strong fast one.
 - What sifting leaves stays within the range of what it sifted, give or take an eighth of that range. In a silence, a swing is cut off level there.
 - With noise, a drift counts as straight if the trend that's found without noise strays from its best line by under a fifth of that line's standard deviation, and the line adds over 3% to the series'. If that line would hide what the noise leaves of a rhythm, the last oscillation is sifted without noise.

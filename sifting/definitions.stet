@@ -43,7 +43,7 @@ pub spec fn counts_as_clean(series: [F64]) -> Bool {
   -1 <= turning_points(series) - zero_crossings(series) <= 1
 }
 
-// The depth of a wiggle that's taken for rounding, as NOTES.md gives it.
+// The depth of a wiggle that's taken for rounding, as README.md gives it.
 pub spec fn rounding_of(series: [F64]) -> F64 {
   16.0 * F64.epsilon() * max(largest_size(series), F64.smallest_normal())
 }
