@@ -54,6 +54,8 @@ pub fn extract(series: [F64], give_up_after: Int, slow_part: fn([F64], F64) -> L
     // What's claimed of the trend holds of each remainder on the way.
     invariant adds_back(series, oscillations, remainder)
     invariant were_all_needed(series, oscillations, remainder)
+    invariant is_finite_series(remainder, series.size) and oscillations.size <= give_up_after
+    invariant every values in oscillations { is_finite_series(values, series.size) }
 
     // Nothing makes sifting converge. A remainder can even gain turning points, as after spikes.
     if oscillations.size >= give_up_after { fail :gave_up(oscillations.size) }
@@ -79,7 +81,11 @@ pub fn extract(series: [F64], give_up_after: Int, slow_part: fn([F64], F64) -> L
 fn next_remainder(remainder: [F64], fast: [F64], take proposed: List<F64>, depth: F64) -> List<F64>
     fails Problem {
   require fast.size == remainder.size, proposed.size == remainder.size
-  claim if succeeds { result.size == remainder.size }
+  claim if succeeds { result.size == remainder.size } else { fails :overflow }
+  claim if succeeds and depth >= 0.0 and is_finite_series(old proposed, remainder.size) {
+    is_finite_series(result, remainder.size)
+  }
+
   claim if succeeds and depth >= 0.0 {
     every i, value in result { ((remainder[i] - fast[i]) - value).abs() <= depth }
   }
@@ -96,7 +102,8 @@ fn next_remainder(remainder: [F64], fast: [F64], take proposed: List<F64>, depth
 
 fn flat_difference(whole: [F64], part: [F64], depth: F64) -> List<F64> fails Problem {
   require part.size == whole.size
-  claim if succeeds { result.size == whole.size }
+  claim if succeeds { result.size == whole.size } else { fails :overflow }
+  claim if succeeds and depth >= 0.0 { is_finite_series(result, whole.size) }
 
   var difference = List.filled_by(whole.size, i => whole[i] - part[i])
   if not are_finite(difference) { fail :overflow }
