@@ -13,6 +13,7 @@ pub fn with_unlisted(found: Decomposition, listed: [List<Int>]) -> List<Group> {
   count = found.oscillations.size
   var all = List<Group>()
   for number in 0..count {
+    // Each group is added at its lowest member, so they come in order.
     invariant are_in_order(all)
     invariant every group in all {
       group.is_from(found) and group.members[0] < number and is_whole(group.members, listed)

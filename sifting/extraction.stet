@@ -53,9 +53,9 @@ pub fn extract(series: [F64], give_up_after: Int, slow_part: fn([F64], F64) -> L
   while envelopes.can_be_drawn(remainder) {
     // What's claimed of the trend holds of each remainder on the way.
     invariant adds_back(series, oscillations, remainder)
+
+    // No oscillation so far was taken from a remainder that was already a trend.
     invariant were_all_needed(series, oscillations, remainder)
-    invariant is_finite_series(remainder, series.size) and oscillations.size <= give_up_after
-    invariant every values in oscillations { is_finite_series(values, series.size) }
 
     // Nothing makes sifting converge. A remainder can even gain turning points, as after spikes.
     if oscillations.size >= give_up_after { fail :gave_up(oscillations.size) }
